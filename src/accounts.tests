@@ -1,0 +1,14 @@
+import server/scenarios { anonymous }
+import ./helpers { admin, with_server, with_token }
+
+with scenarios
+
+test "only the admin adds accounts" {
+  with_server(() => {
+    ann = `{"name":"ann","role":"buyer"}`
+    expect admin().post("/accounts", ann).status() == 201
+    expect admin().post("/accounts", `{"name":"ann","role":"landlord"}`).status() == 400
+    expect anonymous().post("/accounts", ann).status() == 401
+    expect with_token("eve", "a guess at the admin's token").post("/accounts", ann).status() == 401
+  })
+}
