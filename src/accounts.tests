@@ -12,3 +12,15 @@ test "only the admin adds accounts" {
     expect with_token("eve", "a guess at the admin's token").post("/accounts", ann).status() == 401
   })
 }
+
+test "only the admin hands out tokens, and a new token ends the last one" {
+  with_server(() => {
+    (ann, al) = (helpers.buyer("ann"), helpers.agent("al"))
+    expect ann.post("/accounts/2/token", "").status() == 403
+    expect al.post("/accounts/2/token", "").status() == 403
+    expect admin().post("/accounts/99/token", "").status() == 404
+
+    expect admin().post("/accounts/2/token", "").status() == 201
+    expect ann.post("/accounts/2/token", "").status() == 401
+  })
+}

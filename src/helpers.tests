@@ -1,5 +1,6 @@
 // What the scenes share. A scene runs the real server beside an empty database, on a simulated
 // network and clock.
+import json
 import server/db { Schema }
 import server/scenarios { TestClient, as_user }
 import server/test_db
@@ -17,3 +18,12 @@ pub fn with_token(name: Str, token: Str) -> TestClient {
 }
 
 pub fn admin() -> TestClient { with_token("admin", admin_token) }
+
+fn add_account(name: Str, role: Str) -> TestClient {
+  body = json.object().put("name", name).put("role", role).finish()
+  id = admin().post("/accounts", body).int_at("id")
+  with_token(name, admin().post("/accounts/{id}/token", "").text_at("token"))
+}
+
+pub fn buyer(name: Str) -> TestClient { add_account(name, "buyer") }
+pub fn agent(name: Str) -> TestClient { add_account(name, "agent") }
