@@ -1,0 +1,89 @@
+// Points on the map, and the areas that buyers draw. Coordinates are kept as whole millionths of a
+// degree, which is about 11 cm, so the geometry is exact.
+import json { Json }
+
+const per_degree = 1_000_000
+
+pub type Latitude = Int where -90 * per_degree <= it <= 90 * per_degree
+pub type Longitude = Int where -180 * per_degree <= it <= 180 * per_degree
+
+pub data Point { lat: Latitude, lng: Longitude }
+
+// An edge is a straight line in latitude and longitude, and the last corner is joined to the first.
+pub type Area = List<Point>
+  where is_outline(it),
+    "must have 3 to 200 corners that aren't all in line, and no edge across the 180th meridian"
+
+const max_corners = 200
+
+fn is_outline(corners: [Point]) -> Bool {
+  if not (3 <= corners.size <= max_corners) { return false }
+  first = corners[0]
+  second = corners.first_where(corner => corner != first) else return false
+  if corners.all(corner => side_of_line(first, second, corner) == 0) { return false }
+
+  // Such an edge would be taken the long way round the world, which isn't what its buyer drew.
+  var from = corners[corners.size - 1]
+  for to in corners {
+    if (to.lng - from.lng).abs() > 180 * per_degree { return false }
+    from = to
+  }
+
+  true
+}
+
+// Whether the point is on the outline or enclosed by it. Where an outline loops over itself, as one
+// that's drawn by hand may, the overlap is inside too.
+pub fn encloses(corners: [Point], point: Point) -> Bool {
+  var from = corners.last() else return false
+  var winding = 0
+  for to in corners {
+    if is_on_edge(from, to, point) { return true }
+    winding += crossing(from, to, point)
+    from = to
+  }
+
+  winding != 0
+}
+
+// Positive if the point is to the left of the line, negative to its right, and 0 if it's on it.
+fn side_of_line(from: Point, to: Point, point: Point) -> Int {
+  (to.lng - from.lng) * (point.lat - from.lat) - (to.lat - from.lat) * (point.lng - from.lng)
+}
+
+fn is_on_edge(from: Point, to: Point, point: Point) -> Bool {
+  min(from.lat, to.lat) <= point.lat <= max(from.lat, to.lat)
+    and min(from.lng, to.lng) <= point.lng <= max(from.lng, to.lng)
+    and side_of_line(from, to, point) == 0
+}
+
+// 1 if the edge passes east of the point going north, -1 going south, and otherwise 0. A corner
+// that's level with the point counts as south of it, so that its two edges don't both count.
+fn crossing(from: Point, to: Point, point: Point) -> Int {
+  if from.lat <= point.lat < to.lat and side_of_line(from, to, point) > 0 { return 1 }
+  if to.lat <= point.lat < from.lat and side_of_line(from, to, point) < 0 { return -1 }
+  0
+}
+
+// ## JSON
+
+// A map sends more digits than are kept, so a point is read as floats and rounded.
+pub data Degrees is Json { lat: F64, lng: F64 }
+
+pub Point is StandIn {
+  As = Degrees
+  rejection = "must have a lat from -90 to 90 and a lng from -180 to 180"
+
+  fn stand_in(self) -> Degrees {
+    Degrees { lat: F64(@lat) / F64(per_degree), lng: F64(@lng) / F64(per_degree) }
+  }
+
+  fn from_stand_in(take value: Degrees) -> Point? {
+    Point {
+      lat: try Latitude.of(try millionths(value.lat)),
+      lng: try Longitude.of(try millionths(value.lng)),
+    }
+  }
+}
+
+fn millionths(degrees: F64) -> Int? { (degrees * F64(per_degree)).round().to_int() }
