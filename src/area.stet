@@ -35,15 +35,29 @@ fn is_outline(corners: [Point]) -> Bool {
 // Whether the point is on the outline or enclosed by it. Where an outline loops over itself, as one
 // that's drawn by hand may, the overlap is inside too.
 pub fn encloses(corners: [Point], point: Point) -> Bool {
-  var from = corners.last() else return false
-  var winding = 0
+  // The database looks areas up by their bounds, so this is why it misses none.
+  claim if result { bounds(corners).has(point) }
+
+  last = corners.last() else return false
+  spec box = bounds(corners)
+  var from = last, winding = 0
   for to in corners {
+    // From the west, every edge that passes the point's latitude counts, so they cancel out.
+    invariant box.has(from)
+    invariant box.has(point)
+      or winding
+        == if point.lng < box.west { is_north(from, point) - is_north(last, point) } else { 0 }
+
     if is_on_edge(from, to, point) { return true }
     winding += crossing(from, to, point)
     from = to
   }
 
   winding != 0
+}
+
+spec fn is_north(corner: Point, point: Point) -> Int {
+  if corner.lat > point.lat { 1 } else { 0 }
 }
 
 // Positive if the point is to the left of the line, negative to its right, and 0 if it's on it.
@@ -63,6 +77,33 @@ fn crossing(from: Point, to: Point, point: Point) -> Int {
   if from.lat <= point.lat < to.lat and side_of_line(from, to, point) > 0 { return 1 }
   if to.lat <= point.lat < from.lat and side_of_line(from, to, point) < 0 { return -1 }
   0
+}
+
+// ## Bounds
+
+pub data Bounds { south: Latitude, north: Latitude, west: Longitude, east: Longitude }
+
+fn Bounds.has(self, point: Point) -> Bool {
+  @south <= point.lat <= @north and @west <= point.lng <= @east
+}
+
+// The smallest box that has all of the corners.
+pub fn bounds(corners: [Point]) -> Bounds {
+  require not corners.is_empty()
+  claim every corner in corners { result.has(corner) }
+
+  first = corners[0]
+  var box = Bounds { south: first.lat, north: first.lat, west: first.lng, east: first.lng }
+  for corner in corners {
+    box = Bounds {
+      south: min(box.south, corner.lat),
+      north: max(box.north, corner.lat),
+      west: min(box.west, corner.lng),
+      east: max(box.east, corner.lng),
+    }
+  }
+
+  box
 }
 
 // ## JSON

@@ -100,6 +100,9 @@ test "an outline may be drawn either way round, from any corner" (
   }
 }
 
+expect bounds(outline([(1, 9), (-2, 3), (5, 4)]))
+  == Bounds { south: 3, north: 9, west: -2, east: 5 }
+
 expect not is_outline([])
 expect not is_outline(outline([(0, 0), (1, 1)]))
 expect not is_outline(outline([(0, 0), (0, 0), (1, 1), (5, 5)]))
