@@ -1,0 +1,157 @@
+// The rules: which homes fit a search, and which buyers are told of a change. They use no database.
+import json { Json }
+import ./area { Area, Point }
+
+// In whole units of the market's one currency.
+pub type Price = Int where 1 <= it <= 1_000_000_000_000
+pub type Rooms = Int where 0 <= it <= 1000
+
+// There's one way to spell each, so that "Garden" can't silently miss "garden".
+pub type Feature = Text where is_feature(it), "must be 1 to 40 of a-z, 0-9 and _"
+pub type Features = List<Feature> where it.size <= 100
+
+fn is_feature(text: Str) -> Bool {
+  1 <= text.size <= 40 and text.bytes.all(byte => byte is 'a'..='z' | '0'..='9' | '_')
+}
+
+pub type Address = Text where 1 <= it.char_count() <= 300
+pub type Status = for_sale | withdrawn | sold
+pub Status is Json
+
+// All that an agent says in a listing.
+pub data Home is Json {
+  address: Address,
+  price: Price,
+  bedrooms: Rooms,
+  bathrooms: Rooms,
+  features: Features = [],
+  location: Point,
+  status: Status = :for_sale,
+}
+
+// What a buyer asks of a home.
+pub data Criteria {
+  max_price: Price,
+  min_bedrooms: Rooms,
+  min_bathrooms: Rooms,
+  features: Features,
+  area: Area,
+}
+
+pub fn fits(home: Home, wanted: Criteria) -> Bool {
+  claim result
+    == (home.status is :for_sale
+      and home.price <= wanted.max_price
+      and home.bedrooms >= wanted.min_bedrooms
+      and home.bathrooms >= wanted.min_bathrooms
+      and every feature in wanted.features { home.features.has(feature) }
+      and area.encloses(wanted.area, home.location))
+
+  if home.status is not :for_sale or home.price > wanted.max_price { return false }
+  if home.bedrooms < wanted.min_bedrooms or home.bathrooms < wanted.min_bathrooms { return false }
+  if wanted.features.any(feature => not home.features.has(feature)) { return false }
+  area.encloses(wanted.area, home.location)
+}
+
+// ## Who is told of a change
+
+pub data SavedSearch { buyer_id: Int, wanted: Criteria }
+
+// A buyer's results are the homes that fit any of their searches.
+spec fn is_in_results(searches: [SavedSearch], buyer_id: Int, home: Home) -> Bool {
+  any search in searches { search.buyer_id == buyer_id and fits(home, search.wanted) }
+}
+
+fn buyers_who_want(searches: [SavedSearch], home: Home) -> Set<Int> {
+  claim every buyer_id: Int {
+    result.has(buyer_id) == is_in_results(searches, buyer_id, home)
+  }
+
+  var buyers = Set<Int>()
+  for search in searches {
+    if fits(home, search.wanted) { buyers.add(search.buyer_id) }
+  }
+
+  buyers
+}
+
+pub type Movement = entered | left
+pub Movement is Json
+
+// What to tell each buyer, by their id. `before` is none for a new listing. If `searches` has one
+// of a buyer's searches, it must have all of theirs that fit either home.
+pub fn news(searches: [SavedSearch], before: Home?, after: Home) -> Map<Int, Movement> {
+  claim every buyer_id: Int {
+    was_in = before is some(home) and is_in_results(searches, buyer_id, home)
+    is_in = is_in_results(searches, buyer_id, after)
+    match result.get(buyer_id) {
+      some(:entered) => is_in and not was_in
+      some(:left) => was_in and not is_in
+      none => is_in == was_in
+    }
+  }
+
+  wanted_before = if before is some(home) { buyers_who_want(searches, home) } else { Set<Int>() }
+  wanted_after = buyers_who_want(searches, after)
+  movements(wanted_before, wanted_after)
+}
+
+fn movements(before: Set<Int>, after: Set<Int>) -> Map<Int, Movement> {
+  claim every id: Int { result.has(id) == (before.has(id) != after.has(id)) }
+  claim every id, movement in result { (movement is :entered) == after.has(id) }
+
+  var moved = Map<Int, Movement>()
+  for id in after {
+    invariant every other: Int {
+      moved.has(other) == (after.has(other) and not before.has(other) and not _rest.has(other))
+    }
+
+    if not before.has(id) { moved[id] = :entered }
+  }
+
+  for id in before {
+    invariant every other: Int {
+      moved.has(other) == (before.has(other) != after.has(other) and not _rest.has(other))
+    }
+
+    if not after.has(id) { moved[id] = :left }
+  }
+
+  moved
+}
+
+// ## Harm that must never happen
+
+pub proof fn nobody_is_offered_what_they_cannot_buy(
+  searches: [SavedSearch],
+  before: Home?,
+  after: Home,
+  buyer_id: Int,
+) {
+  require news(searches, before, after).get(buyer_id) == :entered
+
+  claim after.status is :for_sale
+  claim any search in searches {
+    search.buyer_id == buyer_id and after.price <= search.wanted.max_price
+  }
+}
+
+pub proof fn rewording_disturbs_nobody(
+  searches: [SavedSearch],
+  home: Home,
+  address: Address,
+  buyer_id: Int,
+) {
+  claim not news(searches, home, Home { ..home, address }).has(buyer_id)
+}
+
+pub proof fn a_price_cut_loses_nobody(
+  searches: [SavedSearch],
+  home: Home,
+  price: Price,
+  buyer_id: Int,
+) {
+  require price <= home.price
+
+  claim news(searches, home, Home { ..home, price }).get(buyer_id) != :left
+}
