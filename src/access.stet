@@ -1,12 +1,15 @@
 // Who is calling, and which rows they may reach. A statement takes each table from one of these
 // functions, and the library adds the owner's condition, so a handler can't forget it.
 
+import error
 import json { Json }
 import keys
 import sql { Row }
 import server/auth
-import server/http { Staff }
+import server/http { SignedIn, Staff }
+import server/row_ids
 import server/tables
+import server/verbs
 
 // ## Callers
 
@@ -36,6 +39,22 @@ pub fn sign_in(request: http.SignInRequest, admin_token: keys.Key) -> auth.SignI
   })
 }
 
+// Roles aren't ranks: an admin is neither a buyer nor an agent.
+fn owner_in_role(caller: SignedIn<Text>, role: Role) -> auth.Owner {
+  if caller.role != Int(role) { fail error.forbidden() }
+  caller.owner()
+}
+
+pub check Agent { owner: auth.Owner }
+
+pub Agent is verbs.Caller<Text> {
+  checks = ["agent"]
+
+  fn admit(take by: SignedIn<Text>, _given: (), edit _tx: verbs.NoDatabase) -> Agent {
+    Agent { owner: owner_in_role(by, :agent) }
+  }
+}
+
 // ## Accounts
 
 pub type Accounts {}
@@ -48,3 +67,19 @@ Accounts is tables.OfMember {
 pub fn all_accounts(admin: Staff<Text>) -> sql.Writable<Accounts, sql.Everyone> {
   Accounts.whole().for_staff(admin)
 }
+
+// ## Listings
+
+pub type Listings {}
+
+Listings is tables.OfMember {
+  name = "listing"
+  member_column = "agent_id"
+}
+
+pub Listings is row_ids.Table {
+  Key = Int
+  fn column() -> row_ids.Column { Listings.whole().ids_in("id") }
+}
+
+pub fn own_listings(agent: Agent) -> sql.Writable<Listings> { Listings.writable(agent.owner) }

@@ -1,6 +1,7 @@
 // Points on the map, and the areas that buyers draw. Coordinates are kept as whole millionths of a
 // degree, which is about 11 cm, so the geometry is exact.
 import json { Json }
+import sql { Row }
 
 const per_degree = 1_000_000
 
@@ -106,18 +107,20 @@ pub fn bounds(corners: [Point]) -> Bounds {
   box
 }
 
-// ## JSON
+// ## Points in JSON and in SQL
 
 // A map sends more digits than are kept, so a point is read as floats and rounded.
-pub data Degrees is Json { lat: F64, lng: F64 }
+pub data Degrees is Json, Row { lat: F64, lng: F64 }
+
+pub fn Point.degrees(self) -> Degrees {
+  Degrees { lat: F64(@lat) / F64(per_degree), lng: F64(@lng) / F64(per_degree) }
+}
 
 pub Point is StandIn {
   As = Degrees
   rejection = "must have a lat from -90 to 90 and a lng from -180 to 180"
 
-  fn stand_in(self) -> Degrees {
-    Degrees { lat: F64(@lat) / F64(per_degree), lng: F64(@lng) / F64(per_degree) }
-  }
+  fn stand_in(self) -> Degrees { @degrees() }
 
   fn from_stand_in(take value: Degrees) -> Point? {
     Point {

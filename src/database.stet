@@ -21,5 +21,22 @@ pub Migrations is db.Schema {
         insert into account (name, role) values ('admin', 'admin')
         """,
     ),
+    db.step(
+      "create_listing",
+      """
+        create table listing (
+          id bigserial primary key,
+          agent_id bigint not null references account,
+          address text not null,
+          price bigint not null,
+          bedrooms int not null,
+          bathrooms int not null,
+          features text[] not null,
+          lat double precision not null,
+          lng double precision not null,
+          status text not null);
+        create index listing_by_agent on listing (agent_id, id)
+        """,
+    ),
   ]
 }

@@ -27,3 +27,16 @@ fn add_account(name: Str, role: Str) -> TestClient {
 
 pub fn buyer(name: Str) -> TestClient { add_account(name, "buyer") }
 pub fn agent(name: Str) -> TestClient { add_account(name, "agent") }
+
+// A home in London, with three bedrooms, two bathrooms and a garden.
+pub fn listing_body(client: TestClient, price: Int) -> Text {
+  `{"address":"1 `
+    + client.name
+    + ` Street","price":`
+    + "{price}"
+    + `,"bedrooms":3,"bathrooms":2,"features":["garden"],"location":{"lat":51.5,"lng":-0.1}}`
+}
+
+pub fn list_home(client: TestClient, price: Int) -> Int {
+  client.post("/listings", listing_body(client, price)).int_at("id")
+}

@@ -13,9 +13,11 @@ import server/http
 import ./access { Role }
 import ./accounts
 import ./database
+import ./listings
 
 fn add_routes(edit router: http.Router<Text>) {
   accounts.add_routes(edit router)
+  listings.add_routes(edit router)
   router.health("/healthz", () => true)
 }
 

@@ -1,5 +1,6 @@
 // The rules: which homes fit a search, and which buyers are told of a change. They use no database.
 import json { Json }
+import sql { Row }
 import ./area { Area, Point }
 
 // In whole units of the market's one currency.
@@ -17,9 +18,10 @@ fn is_feature(text: Str) -> Bool {
 pub type Address = Text where 1 <= it.char_count() <= 300
 pub type Status = for_sale | withdrawn | sold
 pub Status is Json
+pub Status is Row
 
 // All that an agent says in a listing.
-pub data Home is Json {
+pub data Home is Json, Row {
   address: Address,
   price: Price,
   bedrooms: Rooms,

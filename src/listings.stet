@@ -1,0 +1,49 @@
+// Agents add listings, and revise them.
+import error
+import format { Flat }
+import json { Json }
+import sql { Row }
+import server/db { Page, Tx }
+import server/http { Created }
+import server/owned
+import server/row
+import server/row_ids { Id }
+import server/verbs { Verbs }
+import ./access { Agent, Listings }
+import ./matching { Home }
+
+pub fn add_routes(edit router: http.Router<Text>) {
+  router.read("GET /listings", list_listings)
+  router.read("GET /listings/:id", show_listing)
+  router.change("POST /listings", add_listing)
+  router.change("PATCH /listings/:id", revise_listing)
+}
+
+pub data Listing is Json, Row { id: Id<Listings>, home: Flat<Home> }
+
+fn list_listings(agent: Agent, paging: owned.Wanted<100>) -> Page<Listing> {
+  db.page<Listing>(access.own_listings(agent), "id", paging.page())
+}
+
+fn show_listing(agent: Agent, id: Id<Listings>) -> Listing {
+  error.found(db.find<Listing>(access.own_listings(agent), id))
+}
+
+fn add_listing(agent: Agent, edit tx: Tx, home: Home) -> Created<Listing> {
+  at = home.location.degrees()
+  Created(row.required(tx.execute_one<Listing>("""
+    insert into {access.own_listings(agent)}
+      (address, price, bedrooms, bathrooms, features, lat, lng, status)
+    values ({home.address}, {home.price}, {home.bedrooms}, {home.bathrooms},
+      {home.features}::text[], {at.lat}, {at.lng}, {home.status})
+    returning *
+    """)))
+}
+
+fn revise_listing(agent: Agent, edit tx: Tx, id: Id<Listings>, patch: http.Patch<Home>) -> Listing {
+  listings = access.own_listings(agent)
+  before = error.found(tx.find<Listing>(listings, id))
+  after = Listing { id, home: Flat(patch.applied_to(before.home.value)) }
+  tx.save(listings, before, after)
+  after
+}
