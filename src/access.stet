@@ -55,6 +55,16 @@ pub Agent is verbs.Caller<Text> {
   }
 }
 
+pub check Buyer { owner: auth.Owner }
+
+pub Buyer is verbs.Caller<Text> {
+  checks = ["buyer"]
+
+  fn admit(take by: SignedIn<Text>, _given: (), edit _tx: verbs.NoDatabase) -> Buyer {
+    Buyer { owner: owner_in_role(by, :buyer) }
+  }
+}
+
 // ## Accounts
 
 pub type Accounts {}
@@ -83,3 +93,19 @@ pub Listings is row_ids.Table {
 }
 
 pub fn own_listings(agent: Agent) -> sql.Writable<Listings> { Listings.writable(agent.owner) }
+
+// ## Searches
+
+pub type Searches {}
+
+Searches is tables.OfMember {
+  name = "search"
+  member_column = "buyer_id"
+}
+
+pub Searches is row_ids.Table {
+  Key = Int
+  fn column() -> row_ids.Column { Searches.whole().ids_in("id") }
+}
+
+pub fn own_searches(buyer: Buyer) -> sql.Writable<Searches> { Searches.writable(buyer.owner) }

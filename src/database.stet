@@ -38,5 +38,22 @@ pub Migrations is db.Schema {
         create index listing_by_agent on listing (agent_id, id)
         """,
     ),
+    db.step(
+      "create_search",
+      """
+        create table search (
+          id bigserial primary key,
+          buyer_id bigint not null references account,
+          name text not null,
+          max_price bigint not null,
+          min_bedrooms int not null,
+          min_bathrooms int not null,
+          features text[] not null,
+          area text not null,
+          bounds box not null);
+        create index search_by_buyer on search (buyer_id, id);
+        create index search_by_bounds on search using gist (bounds)
+        """,
+    ),
   ]
 }

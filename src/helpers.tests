@@ -40,3 +40,20 @@ pub fn listing_body(client: TestClient, price: Int) -> Text {
 pub fn list_home(client: TestClient, price: Int) -> Int {
   client.post("/listings", listing_body(client, price)).int_at("id")
 }
+
+pub const london: Str = `[{"lat":51,"lng":-1},{"lat":51,"lng":1},{"lat":52,"lng":0}]`
+
+// The home in `listing_body` fits this, if its price does.
+pub fn search_body(client: TestClient, max_price: Int) -> Text {
+  `{"name":"For `
+    + client.name
+    + `","max_price":`
+    + "{max_price}"
+    + `,"min_bedrooms":3,"min_bathrooms":2,"features":["garden"],"area":`
+    + london
+    + "}"
+}
+
+pub fn search_up_to(client: TestClient, max_price: Int) -> Int {
+  client.post("/searches", search_body(client, max_price)).int_at("id")
+}

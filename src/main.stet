@@ -14,10 +14,12 @@ import ./access { Role }
 import ./accounts
 import ./database
 import ./listings
+import ./searches
 
 fn add_routes(edit router: http.Router<Text>) {
   accounts.add_routes(edit router)
   listings.add_routes(edit router)
+  searches.add_routes(edit router)
   router.health("/healthz", () => true)
 }
 

@@ -32,12 +32,12 @@ pub data Home is Json, Row {
 }
 
 // What a buyer asks of a home.
-pub data Criteria {
+pub data Criteria is Json, Row {
   max_price: Price,
-  min_bedrooms: Rooms,
-  min_bathrooms: Rooms,
-  features: Features,
-  area: Area,
+  min_bedrooms: Rooms = 0,
+  min_bathrooms: Rooms = 0,
+  features: Features = [],
+  area: json.AsText<Area>,
 }
 
 pub fn fits(home: Home, wanted: Criteria) -> Bool {
@@ -47,12 +47,12 @@ pub fn fits(home: Home, wanted: Criteria) -> Bool {
       and home.bedrooms >= wanted.min_bedrooms
       and home.bathrooms >= wanted.min_bathrooms
       and every feature in wanted.features { home.features.has(feature) }
-      and area.encloses(wanted.area, home.location))
+      and area.encloses(wanted.area.value, home.location))
 
   if home.status is not :for_sale or home.price > wanted.max_price { return false }
   if home.bedrooms < wanted.min_bedrooms or home.bathrooms < wanted.min_bathrooms { return false }
   if wanted.features.any(feature => not home.features.has(feature)) { return false }
-  area.encloses(wanted.area, home.location)
+  area.encloses(wanted.area.value, home.location)
 }
 
 // ## Who is told of a change

@@ -1,4 +1,4 @@
-const square: List<Point> = [
+const square: Area = [
   Point { lat: 0, lng: 0 },
   Point { lat: 0, lng: 10 },
   Point { lat: 10, lng: 10 },
@@ -19,7 +19,13 @@ fn cottage() -> Home {
 fn at_price(price: Price) -> Home { Home { ..cottage(), price } }
 
 fn up_to(max_price: Price) -> Criteria {
-  Criteria { max_price, min_bedrooms: 3, min_bathrooms: 2, features: ["garden"], area: square }
+  Criteria {
+    max_price,
+    min_bedrooms: 3,
+    min_bathrooms: 2,
+    features: ["garden"],
+    area: json.AsText(square),
+  }
 }
 
 fn search(buyer_id: Int, max_price: Price) -> SavedSearch {

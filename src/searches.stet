@@ -1,0 +1,80 @@
+// Buyers save searches, change them and delete them.
+import error
+import format { Flat }
+import json { Json }
+import sql { Row }
+import server/db { Page, Tx }
+import server/http { Created }
+import server/owned
+import server/row
+import server/row_ids { Id }
+import server/verbs { Verbs }
+import ./access { Buyer, Searches }
+import ./area
+import ./matching { Criteria }
+
+pub fn add_routes(edit router: http.Router<Text>) {
+  router.read("GET /searches", list_searches)
+  router.read("GET /searches/:id", show_search)
+  router.change("POST /searches", save_search)
+  router.change("PATCH /searches/:id", change_search)
+  router.change("DELETE /searches/:id", delete_search)
+}
+
+const max_searches_per_buyer = 50
+
+type Name = Text where 1 <= it.char_count() <= 100
+
+// All that a buyer says in a search.
+data Terms is Json, Row { name: Name, wanted: Flat<Criteria> }
+data Search is Json, Row { id: Id<Searches>, terms: Flat<Terms> }
+
+fn list_searches(buyer: Buyer, paging: owned.Wanted<100>) -> Page<Search> {
+  db.page<Search>(access.own_searches(buyer), "id", paging.page())
+}
+
+fn show_search(buyer: Buyer, id: Id<Searches>) -> Search {
+  error.found(db.find<Search>(access.own_searches(buyer), id))
+}
+
+fn save_search(buyer: Buyer, edit tx: Tx, terms: Terms) -> Created<Search> {
+  searches = access.own_searches(buyer)
+  if row.required(tx.one<Int>("select count(*) from {searches}")) >= max_searches_per_buyer {
+    fail error.conflict(
+      "A buyer may keep {max_searches_per_buyer} searches. Delete one first.",
+      code: "too_many_searches",
+    )
+  }
+
+  wanted = terms.wanted.value
+  Created(row.required(tx.execute_one<Search>("""
+    insert into {searches} (name, max_price, min_bedrooms, min_bathrooms, features, area, bounds)
+    values ({terms.name}, {wanted.max_price}, {wanted.min_bedrooms}, {wanted.min_bathrooms},
+      {wanted.features}::text[], {wanted.area}, {bounds_of(wanted)})
+    returning *
+    """)))
+}
+
+fn change_search(buyer: Buyer, edit tx: Tx, id: Id<Searches>, patch: http.Patch<Terms>) -> Search {
+  searches = access.own_searches(buyer)
+  before = error.found(tx.find<Search>(searches, id))
+  terms = patch.applied_to(before.terms.value)
+  after = Search { id, terms: Flat(terms) }
+  tx.save(searches, before, after)
+  tx.must_change("update {searches} set bounds = {bounds_of(terms.wanted.value)} where id = {id}")
+  after
+}
+
+fn delete_search(buyer: Buyer, edit tx: Tx, id: Id<Searches>) {
+  tx.must_change("delete from {access.own_searches(buyer)} where id = {id}")
+}
+
+type SqlBox {}
+
+// An index on this column finds the searches that a home might fit.
+fn bounds_of(wanted: Criteria) -> sql.Fragment<SqlBox> {
+  bounds = area.bounds(wanted.area.value)
+  low = area.Point { lat: bounds.south, lng: bounds.west }.degrees()
+  high = area.Point { lat: bounds.north, lng: bounds.east }.degrees()
+  "box(point({low.lng}, {low.lat}), point({high.lng}, {high.lat}))"
+}
