@@ -6,6 +6,7 @@ import json { Json }
 import keys
 import sql { Row }
 import server/auth
+import server/db { Tx }
 import server/http { SignedIn, Staff }
 import server/row_ids
 import server/tables
@@ -65,6 +66,19 @@ pub Buyer is verbs.Caller<Text> {
   }
 }
 
+// ## Turns
+
+// Changes to listings and to searches take turns, across all copies of the server. Otherwise a
+// buyer could save a search while a new listing was being matched, and find that home in neither
+// their first results nor their inbox. Neither table can be written without a Turn.
+pub check Turn {}
+
+// Waits for the turn, which lasts until the transaction ends.
+pub fn take_turn(edit tx: Tx) -> Turn {
+  _ = tx.one<Text>("select pg_advisory_xact_lock(hashtext('listings and searches'))::text")
+  Turn {}
+}
+
 // ## Accounts
 
 pub type Accounts {}
@@ -92,7 +106,11 @@ pub Listings is row_ids.Table {
   fn column() -> row_ids.Column { Listings.whole().ids_in("id") }
 }
 
-pub fn own_listings(agent: Agent) -> sql.Writable<Listings> { Listings.writable(agent.owner) }
+pub fn own_listings(agent: Agent) -> sql.Rows<Listings> { Listings.readable(agent.owner) }
+
+pub fn listings_to_change(agent: Agent, _turn: Turn) -> sql.Writable<Listings> {
+  Listings.writable(agent.owner)
+}
 
 // ## Searches
 
@@ -108,4 +126,8 @@ pub Searches is row_ids.Table {
   fn column() -> row_ids.Column { Searches.whole().ids_in("id") }
 }
 
-pub fn own_searches(buyer: Buyer) -> sql.Writable<Searches> { Searches.writable(buyer.owner) }
+pub fn own_searches(buyer: Buyer) -> sql.Rows<Searches> { Searches.readable(buyer.owner) }
+
+pub fn searches_to_change(buyer: Buyer, _turn: Turn) -> sql.Writable<Searches> {
+  Searches.writable(buyer.owner)
+}

@@ -30,9 +30,10 @@ fn show_listing(agent: Agent, id: Id<Listings>) -> Listing {
 }
 
 fn add_listing(agent: Agent, edit tx: Tx, home: Home) -> Created<Listing> {
+  turn = access.take_turn(edit tx)
   at = home.location.degrees()
   Created(row.required(tx.execute_one<Listing>("""
-    insert into {access.own_listings(agent)}
+    insert into {access.listings_to_change(agent, turn)}
       (address, price, bedrooms, bathrooms, features, lat, lng, status)
     values ({home.address}, {home.price}, {home.bedrooms}, {home.bathrooms},
       {home.features}::text[], {at.lat}, {at.lng}, {home.status})
@@ -41,7 +42,8 @@ fn add_listing(agent: Agent, edit tx: Tx, home: Home) -> Created<Listing> {
 }
 
 fn revise_listing(agent: Agent, edit tx: Tx, id: Id<Listings>, patch: http.Patch<Home>) -> Listing {
-  listings = access.own_listings(agent)
+  turn = access.take_turn(edit tx)
+  listings = access.listings_to_change(agent, turn)
   before = error.found(tx.find<Listing>(listings, id))
   after = Listing { id, home: Flat(patch.applied_to(before.home.value)) }
   tx.save(listings, before, after)

@@ -1,3 +1,4 @@
+import tasks
 import server/scenarios
 import ./helpers { list_home, agent, buyer, listing_body, with_server }
 
@@ -43,5 +44,20 @@ test "a bad revision is refused" {
     ] {
       expect al.patch("/listings/{id}", bad).status() == 400
     }
+  })
+}
+
+test "revisions that come together are all kept" {
+  with_server(() => {
+    al = agent("al")
+    id = list_home(al, 400_000)
+    patches = [`{"price":1}`, `{"price":2}`, `{"bedrooms":7}`]
+    statuses = simulate(only: [], () => {
+      tasks.map_index(3, i => al.patch("/listings/{id}", patches[i]).status())
+    })
+
+    listing = al.get("/listings/{id}")
+    expect statuses == [200, 200, 200]
+    expect listing.int_at("price") <= 2 and listing.int_at("bedrooms") == 7
   })
 }

@@ -38,7 +38,7 @@ fn show_search(buyer: Buyer, id: Id<Searches>) -> Search {
 }
 
 fn save_search(buyer: Buyer, edit tx: Tx, terms: Terms) -> Created<Search> {
-  searches = access.own_searches(buyer)
+  searches = access.searches_to_change(buyer, access.take_turn(edit tx))
   if row.required(tx.one<Int>("select count(*) from {searches}")) >= max_searches_per_buyer {
     fail error.conflict(
       "A buyer may keep {max_searches_per_buyer} searches. Delete one first.",
@@ -56,7 +56,7 @@ fn save_search(buyer: Buyer, edit tx: Tx, terms: Terms) -> Created<Search> {
 }
 
 fn change_search(buyer: Buyer, edit tx: Tx, id: Id<Searches>, patch: http.Patch<Terms>) -> Search {
-  searches = access.own_searches(buyer)
+  searches = access.searches_to_change(buyer, access.take_turn(edit tx))
   before = error.found(tx.find<Search>(searches, id))
   terms = patch.applied_to(before.terms.value)
   after = Search { id, terms: Flat(terms) }
@@ -66,7 +66,8 @@ fn change_search(buyer: Buyer, edit tx: Tx, id: Id<Searches>, patch: http.Patch<
 }
 
 fn delete_search(buyer: Buyer, edit tx: Tx, id: Id<Searches>) {
-  tx.must_change("delete from {access.own_searches(buyer)} where id = {id}")
+  searches = access.searches_to_change(buyer, access.take_turn(edit tx))
+  tx.must_change("delete from {searches} where id = {id}")
 }
 
 type SqlBox {}
