@@ -131,3 +131,30 @@ pub fn own_searches(buyer: Buyer) -> sql.Rows<Searches> { Searches.readable(buye
 pub fn searches_to_change(buyer: Buyer, _turn: Turn) -> sql.Writable<Searches> {
   Searches.writable(buyer.owner)
 }
+
+// Every buyer's. package.stet lets only audience.stet call this.
+pub fn all_searches() -> sql.Rows<Searches> { Searches.whole().shared().read_only() }
+
+// ## Inboxes
+
+// The changes that some buyer was told of. Their entries share one copy of the listing.
+pub type Changes {}
+
+Changes is tables.Shared { name = "change" }
+
+pub type InboxEntries {}
+
+InboxEntries is tables.OfMember {
+  name = "inbox_entry"
+  member_column = "buyer_id"
+}
+
+pub fn changes() -> sql.Rows<Changes> { Changes.rows().read_only() }
+pub fn changes_to_add(_turn: Turn) -> sql.Writable<Changes, sql.Everyone> { Changes.rows() }
+
+pub fn own_inbox(buyer: Buyer) -> sql.Writable<InboxEntries> { InboxEntries.writable(buyer.owner) }
+
+// Every buyer's. package.stet lets only audience.stet call this.
+pub fn all_inboxes(_turn: Turn) -> sql.Writable<InboxEntries, sql.Everyone> {
+  InboxEntries.whole().shared()
+}

@@ -55,5 +55,27 @@ pub Migrations is db.Schema {
         create index search_by_bounds on search using gist (bounds)
         """,
     ),
+    db.step(
+      "create_inbox",
+      """
+        create table change (
+          id bigserial primary key,
+          at timestamptz not null default now(),
+          listing_id bigint not null references listing,
+          address text not null,
+          price bigint not null,
+          bedrooms int not null,
+          bathrooms int not null,
+          features text[] not null,
+          lat double precision not null,
+          lng double precision not null,
+          status text not null);
+        create table inbox_entry (
+          buyer_id bigint not null references account,
+          change_id bigint not null references change,
+          movement text not null,
+          constraint one_entry_per_change primary key (buyer_id, change_id))
+        """,
+    ),
   ]
 }

@@ -57,3 +57,15 @@ pub fn search_body(client: TestClient, max_price: Int) -> Text {
 pub fn search_up_to(client: TestClient, max_price: Int) -> Int {
   client.post("/searches", search_body(client, max_price)).int_at("id")
 }
+
+pub fn revise(client: TestClient, listing_id: Int, patch: Str) {
+  expect client.patch("/listings/{listing_id}", patch).status() == 200
+}
+
+// Each entry's movement and listing, such as "entered 1".
+pub fn inbox_of(client: TestClient) -> List<Text> {
+  reply = client.get("/inbox")
+  List.filled_by(reply.int_at("items.size"), i => {
+    "{reply.text_at("items.{i}.movement")} {reply.int_at("items.{i}.listing_id")}"
+  })
+}

@@ -10,6 +10,7 @@ import server/row
 import server/row_ids { Id }
 import server/verbs { Verbs }
 import ./access { Agent, Listings }
+import ./audience
 import ./matching { Home }
 
 pub fn add_routes(edit router: http.Router<Text>) {
@@ -32,13 +33,16 @@ fn show_listing(agent: Agent, id: Id<Listings>) -> Listing {
 fn add_listing(agent: Agent, edit tx: Tx, home: Home) -> Created<Listing> {
   turn = access.take_turn(edit tx)
   at = home.location.degrees()
-  Created(row.required(tx.execute_one<Listing>("""
+  listing = row.required(tx.execute_one<Listing>("""
     insert into {access.listings_to_change(agent, turn)}
       (address, price, bedrooms, bathrooms, features, lat, lng, status)
     values ({home.address}, {home.price}, {home.bedrooms}, {home.bathrooms},
       {home.features}::text[], {at.lat}, {at.lng}, {home.status})
     returning *
-    """)))
+    """))
+
+  audience.announce(edit tx, turn, listing.id.value, none, home)
+  Created(listing)
 }
 
 fn revise_listing(agent: Agent, edit tx: Tx, id: Id<Listings>, patch: http.Patch<Home>) -> Listing {
@@ -47,5 +51,6 @@ fn revise_listing(agent: Agent, edit tx: Tx, id: Id<Listings>, patch: http.Patch
   before = error.found(tx.find<Listing>(listings, id))
   after = Listing { id, home: Flat(patch.applied_to(before.home.value)) }
   tx.save(listings, before, after)
+  audience.announce(edit tx, turn, id.value, before.home.value, after.home.value)
   after
 }

@@ -57,7 +57,7 @@ pub fn fits(home: Home, wanted: Criteria) -> Bool {
 
 // ## Who is told of a change
 
-pub data SavedSearch { buyer_id: Int, wanted: Criteria }
+pub data SavedSearch is Row { buyer_id: Int, wanted: Criteria }
 
 // A buyer's results are the homes that fit any of their searches.
 spec fn is_in_results(searches: [SavedSearch], buyer_id: Int, home: Home) -> Bool {
@@ -79,6 +79,7 @@ fn buyers_who_want(searches: [SavedSearch], home: Home) -> Set<Int> {
 
 pub type Movement = entered | left
 pub Movement is Json
+pub Movement is Row
 
 // What to tell each buyer, by their id. `before` is none for a new listing. If `searches` has one
 // of a buyer's searches, it must have all of theirs that fit either home.

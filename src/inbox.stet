@@ -1,0 +1,33 @@
+// Buyers collect the homes that have entered or left their results.
+import json { Json }
+import sql { Row }
+import server/db
+import server/http
+import server/verbs { Verbs }
+import ./access { Buyer }
+import ./matching { Home, Movement }
+
+pub fn add_routes(edit router: http.Router<Text>) { router.read("GET /inbox", collect) }
+
+type Limit = Int where 1 <= it <= 100
+
+data Wanted is http.Query { after: Int = 0, limit: Limit = 100 }
+
+// `home` is the listing as that change left it.
+data Entry is Json, Row { number: Int, movement: Movement, at: Moment, listing_id: Int, home: Home }
+data Entries is Json { items: List<Entry>, has_more: Bool }
+
+// Oldest first. A change gets its number during its turn, so none can turn up later behind one that
+// the buyer has already seen.
+fn collect(buyer: Buyer, wanted: Wanted) -> Entries {
+  var items = db.all<Entry>("""
+    select inbox_entry.change_id as number, inbox_entry.movement, change.*
+    from {access.own_inbox(buyer)} join {access.changes()} on change.id = inbox_entry.change_id
+    where inbox_entry.change_id > {wanted.after}
+    order by inbox_entry.change_id limit {wanted.limit + 1}
+    """)
+
+  has_more = items.size > wanted.limit
+  items.truncate(wanted.limit)
+  Entries { items, has_more }
+}

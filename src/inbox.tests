@@ -1,0 +1,67 @@
+import server/scenarios
+import ./helpers { agent, buyer, inbox_of, list_home, revise, search_up_to, with_server }
+
+with scenarios
+
+test "a buyer is told when a home enters or leaves their results, and of no other edit" {
+  with_server(() => {
+    (ann, bo, al) = (buyer("ann"), buyer("bo"), agent("al"))
+    _ = (search_up_to(ann, 400_000), search_up_to(bo, 300_000))
+    id = list_home(al, 400_001)
+    for patch in [
+      `{"price":400000}`,  // enters
+      `{"price":400000}`,
+      `{"price":390000,"bedrooms":4,"address":"2 Oak Lane"}`,
+      `{"features":["pool"]}`,  // leaves
+      `{"price":380000}`,
+      `{"features":["pool","garden"]}`,       // enters
+      `{"location":{"lat":51.9,"lng":0.9}}`,  // leaves the triangle, but not its bounds
+      `{"location":{"lat":52,"lng":0}}`,      // enters, at a corner
+      `{"status":"sold"}`,                    // leaves
+    ] {
+      revise(al, id, patch)
+    }
+
+    expect inbox_of(ann) == ["entered 1", "left 1", "entered 1", "left 1", "entered 1", "left 1"]
+    expect inbox_of(bo).is_empty()
+  })
+}
+
+test "a home that fits several of a buyer's searches makes one entry" {
+  with_server(() => {
+    (ann, al) = (buyer("ann"), agent("al"))
+    for max_price in [400_000, 400_000, 500_000] { _ = search_up_to(ann, max_price) }
+    id = list_home(al, 400_000)
+    revise(al, id, `{"price":450000}`)
+    expect inbox_of(ann) == ["entered 1"]
+
+    revise(al, id, `{"status":"withdrawn"}`)
+    expect inbox_of(ann) == ["entered 1", "left 1"]
+  })
+}
+
+test "a home that moves from one of a buyer's areas to another makes no entry" {
+  with_server(() => {
+    (ann, al) = (buyer("ann"), agent("al"))
+    (_, moved) = (search_up_to(ann, 400_000), search_up_to(ann, 400_000))
+    sydney = `{"area":[{"lat":-34,"lng":151},{"lat":-34,"lng":152},{"lat":-33,"lng":151}]}`
+    expect ann.patch("/searches/{moved}", sydney).status() == 200
+
+    revise(al, list_home(al, 400_000), `{"location":{"lat":-33.9,"lng":151.2}}`)
+    expect inbox_of(ann) == ["entered 1"]
+  })
+}
+
+test "an entry shows the listing as that change left it" {
+  with_server(() => {
+    (ann, al) = (buyer("ann"), agent("al"))
+    _ = search_up_to(ann, 400_000)
+    revise(al, list_home(al, 400_000), `{"price":500000}`)
+
+    first = ann.get("/inbox?limit=1")
+    expect first.int_at("items.0.home.price") == 400_000 and first.json_at("has_more") == "true"
+    expect first.is_time_near("items.0.at", 0s)
+    rest = ann.get("/inbox?limit=1&after={first.int_at("items.0.number")}")
+    expect rest.int_at("items.0.home.price") == 500_000 and rest.json_at("has_more") == "false"
+  })
+}
