@@ -1,13 +1,16 @@
 // Buyers collect the homes that have entered or left their results.
 import json { Json }
 import sql { Row }
-import server/db
+import server/db { Tx }
 import server/http
 import server/verbs { Verbs }
 import ./access { Buyer }
 import ./matching { Home, Movement }
 
-pub fn add_routes(edit router: http.Router<Text>) { router.read("GET /inbox", collect) }
+pub fn add_routes(edit router: http.Router<Text>) {
+  router.read("GET /inbox", collect)
+  router.change("DELETE /inbox", clear)
+}
 
 type Limit = Int where 1 <= it <= 100
 
@@ -30,4 +33,11 @@ fn collect(buyer: Buyer, wanted: Wanted) -> Entries {
   has_more = items.size > wanted.limit
   items.truncate(wanted.limit)
   Entries { items, has_more }
+}
+
+data Collected is http.Query { through: Int }
+
+// The buyer names the last entry that they have, so one that has come since isn't lost.
+fn clear(buyer: Buyer, edit tx: Tx, collected: Collected) {
+  tx.execute("delete from {access.own_inbox(buyer)} where change_id <= {collected.through}")
 }

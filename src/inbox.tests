@@ -65,3 +65,17 @@ test "an entry shows the listing as that change left it" {
     expect rest.int_at("items.0.home.price") == 500_000 and rest.json_at("has_more") == "false"
   })
 }
+
+test "a buyer clears what they've collected, and nothing else" {
+  with_server(() => {
+    (ann, bo, al) = (buyer("ann"), buyer("bo"), agent("al"))
+    _ = (search_up_to(ann, 400_000), search_up_to(bo, 400_000), list_home(al, 400_000))
+    collected = ann.get("/inbox").int_at("items.0.number")
+    _ = list_home(al, 400_000)
+
+    expect ann.delete("/inbox").status() == 400
+    expect ann.delete("/inbox?through={collected}").status() == 204
+    expect inbox_of(ann) == ["entered 2"]
+    expect inbox_of(bo) == ["entered 1", "entered 2"]
+  })
+}
