@@ -112,6 +112,11 @@ pub fn listings_to_change(agent: Agent, _turn: Turn) -> sql.Writable<Listings> {
   Listings.writable(agent.owner)
 }
 
+// Every agent's.
+pub fn listings_for_sale(_buyer: Buyer) -> sql.Rows<Listings> {
+  Listings.whole().shared().read_only().where("status = 'for_sale'")
+}
+
 // ## Searches
 
 pub type Searches {}

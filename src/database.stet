@@ -77,5 +77,12 @@ pub Migrations is db.Schema {
           constraint one_entry_per_change primary key (buyer_id, change_id))
         """,
     ),
+    db.step(
+      "index_listing_by_location",
+      """
+        create index listing_by_location on listing using gist (point(lng, lat))
+        where status = 'for_sale'
+        """,
+    ),
   ]
 }

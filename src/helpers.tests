@@ -1,6 +1,7 @@
 // What the scenes share. A scene runs the real server beside an empty database, on a simulated
 // network and clock.
 import json
+import sql
 import server/db { Schema }
 import server/scenarios { TestClient, as_user }
 import server/test_db
@@ -9,8 +10,11 @@ import ./main
 
 const admin_token: Str = "the admin's token for tests"
 
-pub fn with_server(scene: fn()) {
-  test_db.run(main.main, database.Migrations.steps, settings: ["ADMIN_TOKEN={admin_token}"], scene)
+pub fn with_server(scene: fn()) { with_rows([], scene) }
+
+pub fn with_rows(inserts: [Sql], scene: fn()) {
+  token = "ADMIN_TOKEN={admin_token}"
+  test_db.run(main.main, database.Migrations.steps, settings: [token], inserts: inserts, scene)
 }
 
 pub fn with_token(name: Str, token: Str) -> TestClient {
@@ -68,4 +72,9 @@ pub fn inbox_of(client: TestClient) -> List<Text> {
   List.filled_by(reply.int_at("items.size"), i => {
     "{reply.text_at("items.{i}.movement")} {reply.int_at("items.{i}.listing_id")}"
   })
+}
+
+pub fn results_of(client: TestClient, query: Str = "") -> List<Int> {
+  reply = client.get("/results{query}")
+  List.filled_by(reply.int_at("items.size"), i => reply.int_at("items.{i}.id"))
 }

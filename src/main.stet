@@ -15,12 +15,14 @@ import ./accounts
 import ./database
 import ./inbox
 import ./listings
+import ./results
 import ./searches
 
 fn add_routes(edit router: http.Router<Text>) {
   accounts.add_routes(edit router)
   listings.add_routes(edit router)
   searches.add_routes(edit router)
+  results.add_routes(edit router)
   inbox.add_routes(edit router)
   router.health("/healthz", () => true)
 }

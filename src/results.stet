@@ -1,0 +1,49 @@
+// Matching forward: the homes that fit a buyer's searches now.
+import error
+import server/db { Page, Tx }
+import server/http
+import server/verbs { Verbs }
+import ./access { Buyer }
+import ./listings { Listing }
+import ./matching { Criteria }
+
+pub fn add_routes(edit router: http.Router<Text>) { router.query("GET /results", list_results) }
+
+type Limit = Int where 1 <= it <= 100
+
+data Wanted is http.Query { search_id: Int? = none, after: Int = 0, limit: Limit = 100 }
+
+// How many listings are read and tested at a time.
+const batch_size = 500
+
+fn list_results(buyer: Buyer, edit tx: Tx, wanted: Wanted) -> Page<Listing> {
+  var searches = access.own_searches(buyer)
+  if wanted.search_id is some(id) { searches = searches.where("id = {id}") }
+  criteria = tx.all<Criteria>("select * from {searches}")
+  if criteria.is_empty() and wanted.search_id is not none { fail error.not_found() }
+
+  var items = List<Listing>(), last_read = wanted.after
+  loop {
+    // This only narrows the field. `matching.fits` decides.
+    candidates = tx.all<Listing>("""
+      select * from {access.listings_for_sale(buyer)}
+      where listing.id > {last_read} and exists (
+        select 1 from {searches}
+        where point(listing.lng, listing.lat) <@ search.bounds and listing.price <= search.max_price)
+      order by listing.id limit {batch_size}
+      """)
+
+    for listing in candidates {
+      last_read = listing.id.value
+      if not criteria.any(each => matching.fits(listing.home.value, each)) { continue }
+      if items.size == wanted.limit {
+        next = "{items[items.size - 1].id.value}"
+        return Page { items, next }
+      }
+
+      items.push(listing)
+    }
+
+    if candidates.size < batch_size { return Page { items, next: none } }
+  }
+}

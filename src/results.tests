@@ -1,0 +1,41 @@
+import sql
+import server/scenarios
+import ./helpers {
+  agent, buyer, inbox_of, list_home, results_of, revise, search_up_to, with_server,
+}
+
+with scenarios
+
+test "a new search shows the homes that already fit, and leaves the inbox empty" {
+  with_server(() => {
+    (ann, al, bea) = (buyer("ann"), agent("al"), agent("bea"))
+    _ = (list_home(al, 300_000), list_home(bea, 400_000), list_home(al, 400_001))
+    revise(al, list_home(al, 300_000), `{"status":"withdrawn"}`)
+    revise(al, list_home(al, 300_000), `{"location":{"lat":51.9,"lng":0.9}}`)
+    expect results_of(ann).is_empty()
+
+    (cheap, _) = (search_up_to(ann, 300_000), search_up_to(ann, 400_000))
+    expect results_of(ann) == [1, 2]
+    expect results_of(ann, "?search_id={cheap}") == [1]
+    expect inbox_of(ann).is_empty()
+    expect buyer("bo").get("/results?search_id={cheap}").status() == 404
+  })
+}
+
+test "a page of results reaches past whole batches of homes that don't fit" {
+  // Only every 501st has enough bedrooms.
+  homes: Sql = """
+    insert into listing (agent_id, address, price, bedrooms, bathrooms, features, lat, lng, status)
+    select 1, 'x', 1, case when n % 501 = 0 then 3 else 2 end, 2, array['garden'], 51.5, 0, 'for_sale'
+    from generate_series(1, 1600) n
+    """
+
+  helpers.with_rows([homes], () => {
+    ann = buyer("ann")
+    _ = search_up_to(ann, 1)
+    expect results_of(ann, "?limit=2") == [501, 1002]
+    next = ann.get("/results?limit=2").text_at("next")
+    expect results_of(ann, "?limit=2&after={next}") == [1503]
+    expect not ann.get("/results?limit=3").body.contains(`"next":"`)
+  })
+}
