@@ -1,10 +1,11 @@
 // Matching in reverse: from a listing to the buyers who want it. This is the only module that reads
-// other people's searches, and it runs on an agent's behalf, so it gives out nothing about them.
+// other people's searches, and it runs on an agent's behalf, so it gives out nothing but a count.
 import sql { Row }
 import server/db { Tx }
 import server/row
 import ./access { Turn }
 import ./matching { Home, Movement, SavedSearch }
+import ./price_cut { Cut }
 
 data NewEntry is Row { buyer_id: Int, change_id: Int, movement: Movement }
 
@@ -30,6 +31,15 @@ pub fn announce(edit tx: Tx, turn: Turn, listing_id: Int, before: Home?, after: 
 
   entries = told.map(((buyer_id, movement)) => NewEntry { buyer_id, change_id, movement })
   _ = tx.insert_all(access.all_inboxes(turn), entries)
+}
+
+pub fn count_buyers_gained(edit tx: Tx, cut: Cut) -> Int {
+  var count = 0
+  each_batch_of_candidates(edit tx, cut.before, cut.after, searches => {
+    count += cut.buyers_gained(searches).size
+  })
+
+  count
 }
 
 // A batch is about this many searches, which bounds its memory and how long it holds a core.

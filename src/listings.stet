@@ -1,4 +1,4 @@
-// Agents add listings, and revise them.
+// Agents add listings, revise them, and ask what a price cut would do.
 import error
 import format { Flat }
 import json { Json }
@@ -11,13 +11,15 @@ import server/row_ids { Id }
 import server/verbs { Verbs }
 import ./access { Agent, Listings }
 import ./audience
-import ./matching { Home }
+import ./matching { Home, Price }
+import ./price_cut { Cut }
 
 pub fn add_routes(edit router: http.Router<Text>) {
   router.read("GET /listings", list_listings)
   router.read("GET /listings/:id", show_listing)
   router.change("POST /listings", add_listing)
   router.change("PATCH /listings/:id", revise_listing)
+  router.query("GET /listings/:id/reach", show_reach)
 }
 
 pub data Listing is Json, Row { id: Id<Listings>, home: Flat<Home> }
@@ -53,4 +55,21 @@ fn revise_listing(agent: Agent, edit tx: Tx, id: Id<Listings>, patch: http.Patch
   tx.save(listings, before, after)
   audience.announce(edit tx, turn, id.value, before.home.value, after.home.value)
   after
+}
+
+data Proposal is http.Query { price: Price }
+data Reach is Json { from_price: Price, to_price: Price, more_buyers: Int }
+
+fn show_reach(agent: Agent, edit tx: Tx, id: Id<Listings>, proposal: Proposal) -> Reach {
+  home = error.found(tx.find<Listing>(access.own_listings(agent), id)).home.value
+  if proposal.price > home.price {
+    fail error.bad_request("That's more than the listing's price.", code: "not_a_cut")
+  }
+
+  cut = Cut(home, proposal.price)
+  Reach {
+    from_price: cut.before.price,
+    to_price: cut.after.price,
+    more_buyers: audience.count_buyers_gained(edit tx, cut),
+  }
 }

@@ -60,11 +60,11 @@ pub fn fits(home: Home, wanted: Criteria) -> Bool {
 pub data SavedSearch is Row { buyer_id: Int, wanted: Criteria }
 
 // A buyer's results are the homes that fit any of their searches.
-spec fn is_in_results(searches: [SavedSearch], buyer_id: Int, home: Home) -> Bool {
+pub spec fn is_in_results(searches: [SavedSearch], buyer_id: Int, home: Home) -> Bool {
   any search in searches { search.buyer_id == buyer_id and fits(home, search.wanted) }
 }
 
-fn buyers_who_want(searches: [SavedSearch], home: Home) -> Set<Int> {
+pub fn buyers_who_want(searches: [SavedSearch], home: Home) -> Set<Int> {
   claim every buyer_id: Int {
     result.has(buyer_id) == is_in_results(searches, buyer_id, home)
   }
