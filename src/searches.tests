@@ -52,10 +52,14 @@ test "a bad search is refused" {
 }
 
 test "a buyer can't pass the quota, even with requests that come together" {
+  set_time_limit(2m)
   with_server(() => {
     ann = buyer("ann")
     for _ in 1..max_searches_per_buyer { _ = search_up_to(ann, 1) }
-    statuses = tasks.map_index(3, _ => ann.post("/searches", search_body(ann, 1)).status())
+    statuses = simulate(only: [], () => {
+      tasks.map_index(3, _ => ann.post("/searches", search_body(ann, 1)).status())
+    })
+
     expect statuses.sorted() == [201, 409, 409]
   })
 }

@@ -1,0 +1,105 @@
+// The rules that span routes: races, failures and who may see what.
+import tasks
+import server/access_test { Customer }
+import server/scenarios { TestClient }
+import server/test_db
+import ./helpers {
+  admin, agent, buyer, inbox_of, list_home, listing_body, results_of, revise, search_body,
+  search_up_to, with_server,
+}
+
+with scenarios
+
+test "a buyer who saves a search while a home is being listed doesn't miss it" {
+  with_server(() => {
+    (ann, bo, al) = (buyer("ann"), buyer("bo"), agent("al"))
+    _ = search_up_to(bo, 400_000)
+    (_, first_results) = simulate(
+      only: [],
+      () => tasks.all(
+        () => list_home(al, 400_000),
+        () => {
+          _ = search_up_to(ann, 400_000)
+          results_of(ann)
+        },
+      ),
+    )
+
+    expect first_results == [1] or inbox_of(ann) == ["entered 1"]
+  })
+}
+
+test "the same cut, sent three times at once, makes one entry" {
+  with_server(() => {
+    (ann, al) = (buyer("ann"), agent("al"))
+    _ = search_up_to(ann, 400_000)
+    id = list_home(al, 500_000)
+    _ = simulate(only: [], () => tasks.map_index(3, _ => revise(al, id, `{"price":400000}`)))
+    expect inbox_of(ann) == ["entered 1"]
+  })
+}
+
+test "whatever fails, a change and its entries are saved together, and a retry adds none" {
+  set_time_limit(5m)
+  with_server(() => {
+    (ann, al) = (buyer("ann"), agent("al").with_header("idempotency-key", "k"))
+    _ = search_up_to(ann, 400_000)
+    reply = simulate(() => al.post("/listings", listing_body(al, 400_000)))
+
+    // One statement, since a commit that was cut off may still be on its way.
+    counts = test_db.rows("select (select count(*) from listing), count(*) from inbox_entry")
+    expect counts == [["1", "1"]] or (counts == [["0", "0"]] and reply.end is not :status(201))
+
+    id = list_home(al, 400_000)
+    expect inbox_of(ann) == ["entered {id}"] and results_of(ann) == [id]
+  })
+}
+
+// Listings are for every buyer to see. So these searches require a feature that only their own
+// buyer's home has, and any sign of the other buyer is a leak.
+fn set_up_buyer(name: Str) -> Customer {
+  (client, al) = (buyer(name), agent("al"))
+  features = "\"{name}\",\"garden\""
+  search = search_body(client, 400_000).replace(`"garden"`, features)
+  ids = [0, 1].map(_ => client.post("/searches", search).int_at("id"))
+  _ = client.patch("/searches/{ids[0]}", search)
+  _ = al.post("/listings", listing_body(al, 400_000).replace(`"garden"`, features))
+  Customer { people: [client], staff: [admin()], staff_only: ["/accounts/*"] }
+}
+
+test "each of the buyers' routes keeps them apart" {
+  set_time_limit(5m)
+  access_test.run(with_server, set_up_buyer, [:untested("/listings/*")])
+}
+
+fn set_up_agent(name: Str) -> Customer {
+  client = agent(name)
+  ids = [0, 1].map(_ => list_home(client, 400_000))
+  revise(client, ids[0], listing_body(client, 400_000).replace(`"garden"`, `"garden","pool"`))
+  _ = client.get("/listings/{ids[0]}/reach?price=1")
+  Customer { people: [client], staff: [admin()], staff_only: ["/accounts/*"] }
+}
+
+test "each of the agents' routes keeps them apart" {
+  set_time_limit(5m)
+  access_test.run(with_server, set_up_agent, [
+    :untested("/searches/*"),
+    :untested("/results"),
+    :untested("/inbox"),
+  ])
+}
+
+test "only a buyer may use the buyers' routes" {
+  with_server(() => {
+    for client in [agent("al"), admin()] {
+      for path in ["/searches", "/searches/1", "/results", "/inbox"] {
+        expect client.get(path).status() == 403
+      }
+
+      expect client.post("/searches", search_body(client, 1)).status() == 403
+      expect client.patch("/searches/1", "\{}").status() == 403
+      expect client.delete("/searches/1").status() == 403
+      expect client.delete("/inbox?through=1").status() == 403
+    }
+  })
+}
