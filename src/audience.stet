@@ -12,14 +12,8 @@ data NewEntry is Row { buyer_id: Int, change_id: Int, movement: Movement }
 // Adds an entry to the inbox of each buyer whose results the listing has entered or left. It's in
 // the listing's own transaction, so either both are saved or neither is.
 pub fn announce(edit tx: Tx, turn: Turn, listing_id: Int, before: Home?, after: Home) {
-  var told = List<(Int, Movement)>()
-  each_batch_of_candidates(edit tx, before, after, searches => {
-    for buyer_id, movement in matching.news(searches, before, after) {
-      told.push((buyer_id, movement))
-    }
-  })
-
-  if told.is_empty() { return }
+  // Every change takes a number, even if nobody is told of it. Otherwise the gaps in one buyer's
+  // numbers would show whether a price had met another buyer's budget.
   at = after.location.degrees()
   change_id = row.required(tx.execute_one<Int>("""
     insert into {access.changes_to_add(turn)}
@@ -29,7 +23,13 @@ pub fn announce(edit tx: Tx, turn: Turn, listing_id: Int, before: Home?, after: 
     returning id
     """))
 
-  entries = told.map(((buyer_id, movement)) => NewEntry { buyer_id, change_id, movement })
+  var entries = List<NewEntry>()
+  each_batch_of_candidates(edit tx, before, after, searches => {
+    for buyer_id, movement in matching.news(searches, before, after) {
+      entries.push(NewEntry { buyer_id, change_id, movement })
+    }
+  })
+
   _ = tx.insert_all(access.all_inboxes(turn), entries)
 }
 

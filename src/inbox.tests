@@ -1,4 +1,5 @@
 import server/scenarios
+import server/two_worlds
 import ./helpers { agent, buyer, inbox_of, list_home, revise, search_up_to, with_server }
 
 with scenarios
@@ -77,5 +78,21 @@ test "a buyer clears what they've collected, and nothing else" {
     expect ann.delete("/inbox?through={collected}").status() == 204
     expect inbox_of(ann) == ["entered 2"]
     expect inbox_of(bo) == ["entered 1", "entered 2"]
+  })
+}
+
+test "an entry's number doesn't show whether another buyer was told of an earlier change" {
+  set_time_limit(5m)
+  two_worlds.run(with_server, worlds => {
+    (ann, bo, al) = (buyer("ann"), buyer("bo"), agent("al"))
+    _ = search_up_to(bo, 100_000)
+    _ = worlds.secretly_either(
+      owner: ann,
+      outsiders: [bo],
+      () => ann.post("/searches", helpers.search_body(ann, 400_000)),
+      () => ann.post("/searches", helpers.search_body(ann, 399_999)),
+    )
+
+    revise(al, list_home(al, 400_000), `{"price":100000}`)
   })
 }

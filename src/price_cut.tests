@@ -47,6 +47,7 @@ test "only a listing's agent may ask, and only about a cut" {
 }
 
 test "an agent can't tell two budgets in one step apart, even by repricing the listing" {
+  set_time_limit(5m)
   two_worlds.run(with_server, worlds => {
     (ann, al) = (buyer("ann"), agent("al"))
     id = list_home(al, 500_000)
