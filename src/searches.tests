@@ -55,7 +55,8 @@ test "a buyer can't pass the quota, even with requests that come together" {
   set_time_limit(2m)
   with_server(() => {
     ann = buyer("ann")
-    for _ in 1..max_searches_per_buyer { _ = search_up_to(ann, 1) }
+    // These come together too, so that the server has connections open for the three that race.
+    _ = tasks.map_index(max_searches_per_buyer - 1, _ => search_up_to(ann, 1))
     statuses = simulate(only: [], () => {
       tasks.map_index(3, _ => ann.post("/searches", search_body(ann, 1)).status())
     })
