@@ -142,7 +142,7 @@ pub fn all_searches() -> sql.Rows<Searches> { Searches.whole().shared().read_onl
 
 // ## Inboxes
 
-// Each listing as each change left it. All of a change's entries share that one copy.
+// The changes that some buyer was told of. Their entries share one copy of the listing.
 pub type Changes {}
 
 Changes is tables.Shared { name = "change" }

@@ -9,7 +9,7 @@ pub type Rooms = Int where 0 <= it <= 1000
 
 // There's one way to spell each, so that "Garden" can't silently miss "garden".
 pub type Feature = Text where is_feature(it), "must be 1 to 40 of a-z, 0-9 and _"
-pub type Features = List<Feature> where it.size <= 100
+pub type Features = Set<Feature> where it.size <= 100
 
 fn is_feature(text: Str) -> Bool {
   1 <= text.size <= 40 and text.bytes.all(byte => byte is 'a'..='z' | '0'..='9' | '_')
@@ -26,7 +26,7 @@ pub data Home is Json, Row {
   price: Price,
   bedrooms: Rooms,
   bathrooms: Rooms,
-  features: Features = [],
+  features: Features = Set(),
   location: Point,
   status: Status = :for_sale,
 }
@@ -36,7 +36,7 @@ pub data Criteria is Json, Row {
   max_price: Price,
   min_bedrooms: Rooms = 0,
   min_bathrooms: Rooms = 0,
-  features: Features = [],
+  features: Features = Set(),
   area: json.AsText<Area>,
 }
 
@@ -51,7 +51,7 @@ pub fn fits(home: Home, wanted: Criteria) -> Bool {
 
   if home.status is not :for_sale or home.price > wanted.max_price { return false }
   if home.bedrooms < wanted.min_bedrooms or home.bathrooms < wanted.min_bathrooms { return false }
-  if wanted.features.any(feature => not home.features.has(feature)) { return false }
+  if not home.features.has_all(wanted.features) { return false }
   area.encloses(wanted.area.value, home.location)
 }
 

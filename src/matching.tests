@@ -5,13 +5,15 @@ const square: Area = [
   Point { lat: 10, lng: 0 },
 ]
 
+fn features(names: [Feature]) -> Set<Feature> { Set.of(names) }
+
 fn cottage() -> Home {
   Home {
     address: "1 Elm Street",
     price: 400_000,
     bedrooms: 3,
     bathrooms: 2,
-    features: ["garden", "garage"],
+    features: features(["garden", "garage"]),
     location: Point { lat: 5, lng: 5 },
   }
 }
@@ -23,7 +25,7 @@ fn up_to(max_price: Price) -> Criteria {
     max_price,
     min_bedrooms: 3,
     min_bathrooms: 2,
-    features: ["garden"],
+    features: features(["garden"]),
     area: json.AsText(square),
   }
 }
@@ -38,7 +40,7 @@ test "a home fits at each limit, and not one past it" {
     at_price(400_001),
     Home { ..cottage(), bedrooms: 2 },
     Home { ..cottage(), bathrooms: 1 },
-    Home { ..cottage(), features: ["garage"] },
+    Home { ..cottage(), features: features(["garage"]) },
     Home { ..cottage(), location: Point { lat: 5, lng: 11 } },
     Home { ..cottage(), status: :withdrawn },
     Home { ..cottage(), status: :sold },

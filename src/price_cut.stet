@@ -44,6 +44,6 @@ spec fn are_alike(a: SavedSearch, b: SavedSearch) -> Bool {
     and a.wanted.max_price / price_step == b.wanted.max_price / price_step
     and a.wanted.min_bedrooms == b.wanted.min_bedrooms
     and a.wanted.min_bathrooms == b.wanted.min_bathrooms
-    and a.wanted.features == b.wanted.features
+    and identical(a.wanted.features, b.wanted.features)
     and a.wanted.area.value == b.wanted.area.value
 }

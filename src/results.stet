@@ -13,8 +13,10 @@ type Limit = Int where 1 <= it <= 100
 
 data Wanted is http.Query { search_id: Int? = none, after: Int = 0, limit: Limit = 100 }
 
-// How many listings are read and tested at a time.
-const batch_size = 500
+// Listings are read and tested a batch at a time, which bounds how long a request holds its core.
+// One that uses up its batches ends its page early, and the next page goes on from there.
+const batch_size = 250
+const max_batches = 40
 
 fn list_results(buyer: Buyer, edit tx: Tx, wanted: Wanted) -> Page<Listing> {
   var searches = access.own_searches(buyer)
@@ -23,27 +25,30 @@ fn list_results(buyer: Buyer, edit tx: Tx, wanted: Wanted) -> Page<Listing> {
   if criteria.is_empty() and wanted.search_id is not none { fail error.not_found() }
 
   var items = List<Listing>(), last_read = wanted.after
-  loop {
+  for _ in 0..max_batches {
     // This only narrows the field. `matching.fits` decides.
     candidates = tx.all<Listing>("""
       select * from {access.listings_for_sale(buyer)}
       where listing.id > {last_read} and exists (
         select 1 from {searches}
-        where point(listing.lng, listing.lat) <@ search.bounds and listing.price <= search.max_price)
+        where point(listing.lng, listing.lat) <@ search.bounds
+          and listing.price <= search.max_price
+          and listing.bedrooms >= search.min_bedrooms
+          and listing.bathrooms >= search.min_bathrooms)
       order by listing.id limit {batch_size}
       """)
 
     for listing in candidates {
-      last_read = listing.id.value
-      if not criteria.any(each => matching.fits(listing.home.value, each)) { continue }
-      if items.size == wanted.limit {
-        next = "{items[items.size - 1].id.value}"
-        return Page { items, next }
+      if criteria.any(each => matching.fits(listing.home.value, each)) {
+        if items.size == wanted.limit { return Page { items, next: "{last_read}" } }
+        items.push(listing)
       }
 
-      items.push(listing)
+      last_read = listing.id.value
     }
 
     if candidates.size < batch_size { return Page { items, next: none } }
   }
+
+  Page { items, next: "{last_read}" }
 }

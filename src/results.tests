@@ -23,10 +23,11 @@ test "a new search shows the homes that already fit, and leaves the inbox empty"
 }
 
 test "a page of results reaches past whole batches of homes that don't fit" {
-  // Only every 501st has enough bedrooms.
+  // Only every 501st has a garden.
   homes: Sql = """
     insert into listing (agent_id, address, price, bedrooms, bathrooms, features, lat, lng, status)
-    select 1, 'x', 1, case when n % 501 = 0 then 3 else 2 end, 2, array['garden'], 51.5, 0, 'for_sale'
+    select 1, 'x', 1, 3, 2, array[case when n % 501 = 0 then 'garden' else 'yard' end],
+      51.5, 0, 'for_sale'
     from generate_series(1, 1600) n
     """
 
@@ -37,5 +38,21 @@ test "a page of results reaches past whole batches of homes that don't fit" {
     next = ann.get("/results?limit=2").text_at("next")
     expect results_of(ann, "?limit=2&after={next}") == [1503]
     expect not ann.get("/results?limit=3").body.contains(`"next":"`)
+  })
+}
+
+test "a page that ends early says where to go on" {
+  homes: Sql = """
+    insert into listing (agent_id, address, price, bedrooms, bathrooms, features, lat, lng, status)
+    select 1, 'x', 1, 3, 2, array[case when n in (10000, 10001) then 'garden' else 'yard' end],
+      51.5, 0, 'for_sale'
+    from generate_series(1, 10001) n
+    """
+
+  helpers.with_rows([homes], () => {
+    ann = buyer("ann")
+    _ = search_up_to(ann, 1)
+    expect results_of(ann) == [10_000]
+    expect results_of(ann, "?after={ann.get("/results").text_at("next")}") == [10_001]
   })
 }

@@ -55,6 +55,7 @@ test "a buyer can't pass the quota, even with requests that come together" {
   set_time_limit(2m)
   with_server(() => {
     ann = buyer("ann")
+
     // These come together too, so that the server has connections open for the three that race.
     _ = tasks.map_index(max_searches_per_buyer - 1, _ => search_up_to(ann, 1))
     statuses = simulate(only: [], () => {

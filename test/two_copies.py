@@ -1,0 +1,52 @@
+#!/usr/bin/env python3
+"""Two copies of the server reprice the same listings at once, while buyers follow their inboxes.
+
+Each buyer rebuilds their results from the inbox alone. A lost, repeated or reordered entry shows as
+a home that enters twice, leaves without having entered, or is wrong at the end.
+"""
+import random
+import time
+from concurrent.futures import ThreadPoolExecutor
+
+from support.service import PORT, account, call, running
+
+AREA = [{"lat": 0, "lng": 0}, {"lat": 0, "lng": 2}, {"lat": 2, "lng": 0}]
+HOME = {"address": "x", "price": 9, "bedrooms": 1, "bathrooms": 1, "location": {"lat": 1, "lng": 1}}
+
+
+def reprice(agent, ids, seed):
+    rng = random.Random(seed)
+    for _ in range(60):
+        patch = {"price": rng.randint(1, 5)}
+        call(agent, "PATCH", f"/listings/{rng.choice(ids)}", patch, PORT + seed % 2)
+
+
+def follow(buyer, writers):
+    homes, after, count = set(), 0, 0
+    while True:
+        was_finished = all(writer.done() for writer in writers)
+        page = call(buyer, "GET", f"/inbox?after={after}")
+        for entry in page["items"]:
+            assert (entry["listing_id"] in homes) == (entry["movement"] == "left"), entry
+            homes ^= {entry["listing_id"]}
+            after, count = entry["number"], count + 1
+        call(buyer, "DELETE", f"/inbox?through={after}", port=PORT + 1)
+        if was_finished and not page["has_more"]:
+            break
+        time.sleep(0.02)
+
+    assert count > 20, "too little happened to show anything"
+    assert homes == {home["id"] for home in call(buyer, "GET", "/results")["items"]}
+    assert call(buyer, "GET", "/inbox")["items"] == []
+
+
+with running(PORT), running(PORT + 1), ThreadPoolExecutor(12) as pool:
+    agent, buyers = account("agent"), [account("buyer") for _ in range(3)]
+    for budget, buyer in enumerate(buyers, start=2):
+        for max_price in (1, budget):
+            call(buyer, "POST", "/searches", {"name": "x", "max_price": max_price, "area": AREA})
+    ids = [call(agent, "POST", "/listings", HOME)["id"] for _ in range(5)]
+
+    writers = [pool.submit(reprice, agent, ids, seed) for seed in range(8)]
+    for task in writers + [pool.submit(follow, buyer, writers) for buyer in buyers]:
+        task.result()
