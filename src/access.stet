@@ -8,6 +8,7 @@ import sql { Row }
 import server/auth
 import server/db { Tx }
 import server/http { SignedIn, Staff }
+import server/rate
 import server/row_ids
 import server/tables
 import server/verbs
@@ -46,10 +47,15 @@ fn owner_in_role(caller: SignedIn<Text>, role: Role) -> auth.Owner {
   caller.owner()
 }
 
+// Writers take turns, so one runaway client could otherwise keep all the others waiting.
+const requests = rate.Rate { name: "requests", n: 50, per: 1s, burst: 1000 }
+
 pub check Agent { owner: auth.Owner }
 
 pub Agent is verbs.Caller<Text> {
   checks = ["agent"]
+
+  fn enter(by: SignedIn<Text>, _request: http.Request) { rate.enforce(requests, by.id) }
 
   fn admit(take by: SignedIn<Text>, _given: (), edit _tx: verbs.NoDatabase) -> Agent {
     Agent { owner: owner_in_role(by, :agent) }
@@ -60,6 +66,8 @@ pub check Buyer { owner: auth.Owner }
 
 pub Buyer is verbs.Caller<Text> {
   checks = ["buyer"]
+
+  fn enter(by: SignedIn<Text>, _request: http.Request) { rate.enforce(requests, by.id) }
 
   fn admit(take by: SignedIn<Text>, _given: (), edit _tx: verbs.NoDatabase) -> Buyer {
     Buyer { owner: owner_in_role(by, :buyer) }

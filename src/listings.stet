@@ -19,7 +19,12 @@ pub fn add_routes(edit router: http.Router<Text>) {
   router.read("GET /listings/:id", show_listing)
   router.change("POST /listings", add_listing)
   router.change("PATCH /listings/:id", revise_listing)
-  router.query("GET /listings/:id/reach", show_reach)
+
+  // Where very many buyers are looking, a count takes a second or so. With a time limit of their
+  // own, several can run at once, and not be stopped for their CPU time.
+  router.with(http.Options { time_limit: 30s }, slow => {
+    slow.query("GET /listings/:id/reach", show_reach)
+  })
 }
 
 pub data Listing is Json, Row { id: Id<Listings>, home: Flat<Home> }

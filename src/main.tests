@@ -103,3 +103,13 @@ test "only a buyer may use the buyers' routes" {
     }
   })
 }
+
+test "one account's flood is refused, and others are still served" {
+  set_time_limit(2m)
+  with_server(() => {
+    (ann, bo) = (buyer("ann"), buyer("bo"))
+    statuses = tasks.map_index(1500, _ => ann.get("/inbox").status())
+    expect statuses.count(status => status == 200) >= 1000 and statuses.has(429)
+    expect bo.get("/inbox").status() == 200
+  })
+}

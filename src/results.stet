@@ -7,7 +7,10 @@ import ./access { Buyer }
 import ./listings { Listing }
 import ./matching { Criteria }
 
-pub fn add_routes(edit router: http.Router<Text>) { router.query("GET /results", list_results) }
+pub fn add_routes(edit router: http.Router<Text>) {
+  // With a time limit of their own, several long pages can be read at once.
+  router.with(http.Options { time_limit: 30s }, slow => slow.query("GET /results", list_results))
+}
 
 type Limit = Int where 1 <= it <= 100
 
