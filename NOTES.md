@@ -24,3 +24,26 @@
 6. The count that I get for a price cut is the number of buyers who'd be told of that cut. Each
    counts once, and asking changes nothing.
 7. Nobody else can change my listings.
+
+## Other rules
+- An account has one role. An admin can't use the buyers' or the agents' routes, but can issue a token
+  for any account.
+- Someone else's search or listing gets 404, and a route for another role gets 403.
+- A price is a whole number from 1 to 10^12, in one currency. A price that equals the limit fits.
+- A search's room counts are minimums. Rooms are whole numbers up to 1,000, so there are no half baths.
+- A feature is any tag of 1 to 40 of a-z, 0-9 and `_`. A search or a listing has up to 100.
+- An area has 3 to 200 corners, not all in line. Its edges are straight in latitude and longitude, and
+  none may span over 180 degrees, so an area across the 180th meridian takes two searches.
+- A home on an area's edge is inside it, and so is one where the outline loops over itself.
+- Coordinates are rounded to a millionth of a degree.
+- A listing is never deleted. Marking it `withdrawn` or `sold` takes it out of everyone's results, and
+  it can be put back.
+- An entry shows the listing as that change left it, even if it says `left`. It stays until the buyer
+  clears it, even if they delete the search. Entries' numbers rise, with gaps.
+- A home that was in a buyer's results when they saved the search can leave with no entry for entering.
+- Asking about a price above the listing's gets 400. A cut to a home that's off the market reaches 0.
+- A page of results ends early once it has read 10,000 nearby homes. It may then be short or empty,
+  and still have a `next`.
+- A buyer may keep 50 searches, and gets 409 past that. An agent's listings have no quota.
+- A buyer or an agent may send 50 requests a second to each copy of the server, in bursts of up to
+  1,000, and gets 429 past that. A body may have 64 KiB.
