@@ -1,18 +1,16 @@
 // Agents add listings, revise them, and ask what a price cut would do.
 import error
-import format { Flat }
 import json { Json }
-import sql { Row }
 import server/db { Page, Tx }
 import server/http { Created }
 import server/owned
-import server/row
 import server/row_ids { Id }
 import server/verbs { Verbs }
 import ./access { Agent, Listings }
 import ./audience
 import ./matching { Home, Price }
 import ./price_cut { Cut }
+import ./publishing { Listing }
 
 pub fn add_routes(edit router: http.Router<Text>) {
   router.read("GET /listings", list_listings)
@@ -27,8 +25,6 @@ pub fn add_routes(edit router: http.Router<Text>) {
   })
 }
 
-pub data Listing is Json, Row { id: Id<Listings>, home: Flat<Home> }
-
 fn list_listings(agent: Agent, paging: owned.Wanted<100>) -> Page<Listing> {
   db.page<Listing>(access.own_listings(agent), "id", paging.page())
 }
@@ -38,28 +34,11 @@ fn show_listing(agent: Agent, id: Id<Listings>) -> Listing {
 }
 
 fn add_listing(agent: Agent, edit tx: Tx, home: Home) -> Created<Listing> {
-  turn = access.take_turn(edit tx)
-  at = home.location.degrees()
-  listing = row.required(tx.execute_one<Listing>("""
-    insert into {access.listings_to_change(agent, turn)}
-      (address, price, bedrooms, bathrooms, features, lat, lng, status)
-    values ({home.address}, {home.price}, {home.bedrooms}, {home.bathrooms},
-      {home.features}::text[], {at.lat}, {at.lng}, {home.status})
-    returning *
-    """))
-
-  audience.announce(edit tx, turn, listing.id.value, none, home)
-  Created(listing)
+  Created(publishing.add(edit tx, agent, home))
 }
 
 fn revise_listing(agent: Agent, edit tx: Tx, id: Id<Listings>, patch: http.Patch<Home>) -> Listing {
-  turn = access.take_turn(edit tx)
-  listings = access.listings_to_change(agent, turn)
-  before = error.found(tx.find<Listing>(listings, id))
-  after = Listing { id, home: Flat(patch.applied_to(before.home.value)) }
-  tx.save(listings, before, after)
-  audience.announce(edit tx, turn, id.value, before.home.value, after.home.value)
-  after
+  publishing.revise(edit tx, agent, id, home => patch.applied_to(home))
 }
 
 data Proposal is http.Query { price: Price }

@@ -12,11 +12,17 @@ import server/db { Db }
 import server/http
 import ./access { Role }
 import ./accounts
+import ./audience
 import ./database
 import ./inbox
 import ./listings
+import ./publishing
 import ./results
 import ./searches
+
+// No route writes a listing without announcing it, or announces a change that it didn't make.
+claim never uses access.listings_to_change except [publishing.add, publishing.revise]
+claim never uses audience.announce except [publishing.add, publishing.revise]
 
 fn add_routes(edit router: http.Router<Text>) {
   accounts.add_routes(edit router)

@@ -4,8 +4,8 @@ import server/db { Page, Tx }
 import server/http
 import server/verbs { Verbs }
 import ./access { Buyer }
-import ./listings { Listing }
 import ./matching { Criteria }
+import ./publishing { Listing }
 
 pub fn add_routes(edit router: http.Router<Text>) {
   // With a time limit of their own, several long pages can be read at once.
