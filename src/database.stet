@@ -1,5 +1,6 @@
 // The tables.
 import server/db
+import server/db_rules
 import server/idempotency_sql
 
 pub type Migrations {}
@@ -84,5 +85,23 @@ pub Migrations is db.Schema {
         where status = 'for_sale'
         """,
     ),
+    db.step(
+      "index_change_by_listing",
+      "create index concurrently if not exists change_by_listing on change (listing_id, id)",
+    ),
+    // Only `audience.announce` adds a change, so a write that told nobody can't be committed.
+    // Features are a set, and the two rows may have them in different orders.
+    db_rules.always(
+      "listing_is_as_announced",
+      "listing",
+      """
+        (select (address, price, bedrooms, bathrooms, lat, lng, status)
+            = (listing.address, listing.price, listing.bedrooms, listing.bathrooms,
+              listing.lat, listing.lng, listing.status)
+            and features @> listing.features and features <@ listing.features
+          from change where change.listing_id = listing.id order by change.id desc limit 1)
+        """,
+    ),
+    db_rules.on_delete("listing_is_never_deleted", "listing", "false"),
   ]
 }

@@ -6,6 +6,15 @@ import ./helpers {
 
 with scenarios
 
+// The database refuses a listing that has no change, so this adds those in the same statement.
+fn announced(insert_listings: Sql) -> Sql {
+  """
+    with added as ({insert_listings} returning *)
+    insert into change (listing_id, address, price, bedrooms, bathrooms, features, lat, lng, status)
+    select id, address, price, bedrooms, bathrooms, features, lat, lng, status from added
+    """
+}
+
 test "a new search shows the homes that already fit, and leaves the inbox empty" {
   with_server(() => {
     (ann, al, bea) = (buyer("ann"), agent("al"), agent("bea"))
@@ -31,7 +40,7 @@ test "a page of results reaches past whole batches of homes that don't fit" {
     from generate_series(1, 1600) n
     """
 
-  helpers.with_rows([homes], () => {
+  helpers.with_rows([announced(homes)], () => {
     ann = buyer("ann")
     _ = search_up_to(ann, 1)
     expect results_of(ann, "?limit=2") == [501, 1002]
@@ -49,7 +58,7 @@ test "a page that ends early says where to go on" {
     from generate_series(1, 10001) n
     """
 
-  helpers.with_rows([homes], () => {
+  helpers.with_rows([announced(homes)], () => {
     ann = buyer("ann")
     _ = search_up_to(ann, 1)
     expect results_of(ann) == [10_000]

@@ -1,0 +1,59 @@
+// What the database refuses by itself. No route sends these statements, but a later one might.
+import sql
+import server/scenarios
+import server/test_db
+import ./helpers { agent, buyer, list_home, revise, search_up_to, with_server }
+
+with scenarios
+
+// Runs the statement in a transaction, and returns why the database refused it.
+fn refusal_of(statement: Sql) -> Text {
+  with db.Pool = db.new_pool(), db.Db = test_db.of_scene() {
+    db.transaction(tx => tx.execute(db.unchecked(statement))) catch e { return "{e}" }
+  }
+
+  "it was saved"
+}
+
+test "a listing can't be written without being announced" {
+  with_server(() => {
+    al = agent("al")
+    revise(al, list_home(al, 500_000), `{"price":400000}`)
+    writes: List<Sql> = [
+      "update listing set address = 'x'",
+      "update listing set price = 500000",  // An earlier change had this price.
+      "update listing set bedrooms = 9",
+      "update listing set bathrooms = 9",
+      "update listing set features = array['garden', 'pool']",
+      "update listing set features = array[]::text[]",
+      "update listing set lat = lat + 0.000001",
+      "update listing set lng = lng + 0.000001",
+      "update listing set status = 'sold'",
+      "insert into listing values (2, 2, 'x', 1, 1, 1, array['x'], 0, 0, 'for_sale')",
+      "delete from change",
+    ]
+
+    for write in writes { expect refusal_of(write).contains("listing_is_as_announced") }
+
+    expect refusal_of("with gone as (delete from change) delete from listing")
+      .contains("listing_is_never_deleted")
+  })
+}
+
+test "a revision may list the same features in another order" {
+  with_server(() => {
+    al = agent("al")
+    id = list_home(al, 400_000)
+    for features in [`["a","b"]`, `["b","a"]`, `["b","a","c"]`] {
+      revise(al, id, "\{\"features\":{features}}")
+    }
+  })
+}
+
+test "a buyer can't be given a second entry for one change" {
+  with_server(() => {
+    _ = (search_up_to(buyer("ann"), 400_000), list_home(agent("al"), 400_000))
+    expect refusal_of("insert into inbox_entry select buyer_id, change_id, 'left' from inbox_entry")
+      == "it already exists"
+  })
+}
