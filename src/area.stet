@@ -36,7 +36,6 @@ fn is_outline(corners: [Point]) -> Bool {
 // Whether the point is on the outline or enclosed by it. Where an outline loops over itself, as one
 // that's drawn by hand may, the overlap is inside too.
 pub fn encloses(corners: [Point], point: Point) -> Bool {
-  // The database looks areas up by their bounds, so this is why it misses none.
   claim if result { bounds(corners).has(point) }
 
   last = corners.last() else return false
@@ -82,14 +81,14 @@ fn crossing(from: Point, to: Point, point: Point) -> Int {
 
 // ## Bounds
 
-pub data Bounds { south: Latitude, north: Latitude, west: Longitude, east: Longitude }
+data Bounds { south: Latitude, north: Latitude, west: Longitude, east: Longitude }
 
 fn Bounds.has(self, point: Point) -> Bool {
   @south <= point.lat <= @north and @west <= point.lng <= @east
 }
 
 // The smallest box that has all of the corners.
-pub fn bounds(corners: [Point]) -> Bounds {
+fn bounds(corners: [Point]) -> Bounds {
   require not corners.is_empty()
   claim every corner in corners { result.has(corner) }
 
@@ -131,3 +130,30 @@ pub Point is StandIn {
 }
 
 fn millionths(degrees: F64) -> Int? { (degrees * F64(per_degree)).round().to_int() }
+
+// Storing a point and reading it back never moves it, so a home stays on the edge that it was on.
+pub proof fn a_point_survives_floats(point: Point) {
+  claim millionths(point.degrees().lat) == point.lat
+  claim millionths(point.degrees().lng) == point.lng
+}
+
+// The database looks an area up by this, and compares it with a home's `degrees`.
+pub data LookupBox { low: Degrees, high: Degrees }
+
+pub fn lookup_box(corners: [Point]) -> LookupBox {
+  require not corners.is_empty()
+
+  // The lookup misses no home, even after rounding to floats.
+  claim every point: Point {
+    at = point.degrees()
+    if encloses(corners, point) {
+      result.low.lat <= at.lat <= result.high.lat and result.low.lng <= at.lng <= result.high.lng
+    }
+  }
+
+  box = bounds(corners)
+  LookupBox {
+    low: Point { lat: box.south, lng: box.west }.degrees(),
+    high: Point { lat: box.north, lng: box.east }.degrees(),
+  }
+}

@@ -74,8 +74,6 @@ type SqlBox {}
 
 // An index on this column finds the searches that a home might fit.
 fn bounds_of(wanted: Criteria) -> sql.Fragment<SqlBox> {
-  bounds = area.bounds(wanted.area.value)
-  low = area.Point { lat: bounds.south, lng: bounds.west }.degrees()
-  high = area.Point { lat: bounds.north, lng: bounds.east }.degrees()
+  area.LookupBox { low, high } = area.lookup_box(wanted.area.value)
   "box(point({low.lng}, {low.lat}), point({high.lng}, {high.lat}))"
 }
