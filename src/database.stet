@@ -103,5 +103,14 @@ pub Migrations is db.Schema {
         """,
     ),
     db_rules.on_delete("listing_is_never_deleted", "listing", "false"),
+    // A search whose area had outgrown its box would silently miss homes.
+    db_rules.always(
+      "bounds_cover_area",
+      "search",
+      """
+        not exists (select 1 from json_array_elements(search.area::json) corner
+          where not point((corner ->> 'lng')::float8, (corner ->> 'lat')::float8) <@ search.bounds)
+        """,
+    ),
   ]
 }

@@ -57,3 +57,21 @@ test "a buyer can't be given a second entry for one change" {
       == "it already exists"
   })
 }
+
+test "a search can't be saved with a box that misses some of its area" {
+  with_server(() => {
+    _ = search_up_to(buyer("ann"), 400_000)
+    writes: List<Sql> = [
+      "update search set area = replace(area, '52', '52.000001')",
+      "update search set bounds = box(point(-0.999999, 51), point(1, 52))",
+      "update search set bounds = box(point(-1, 51.000001), point(1, 52))",
+      "update search set bounds = box(point(-1, 51), point(0.999999, 52))",
+      """
+        insert into search
+        select 2, buyer_id, name, 1, 0, 0, features, area, box(point(51, -1), point(52, 1)) from search
+        """,
+    ]
+
+    for write in writes { expect refusal_of(write).contains("bounds_cover_area") }
+  })
+}
