@@ -34,7 +34,8 @@
 - A feature is any tag of 1 to 40 of a-z, 0-9 and `_`. A search or a listing has up to 100.
 - An area has 3 to 200 corners, not all in line. Its edges are straight in latitude and longitude, and
   none may span over 180 degrees, so an area across the 180th meridian takes two searches.
-- A home on an area's edge is inside it, and so is one where the outline loops over itself.
+- A home on an area's edge is inside it, and so is one that the outline goes round twice. One that it
+  goes round once each way is in a hole, and outside.
 - Coordinates are rounded to a millionth of a degree.
 - A listing is never deleted. Marking it `withdrawn` or `sold` takes it out of everyone's results, and
   it can be put back.

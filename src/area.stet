@@ -1,5 +1,7 @@
 // Points on the map, and the areas that buyers draw. Coordinates are kept as whole millionths of a
 // degree, which is about 11 cm, so the geometry is exact.
+part area_meaning, proofs/area
+
 import json { Json }
 import sql { Row }
 
@@ -34,30 +36,35 @@ fn is_outline(corners: [Point]) -> Bool {
 }
 
 // Whether the point is on the outline or enclosed by it. Where an outline loops over itself, as one
-// that's drawn by hand may, the overlap is inside too.
+// that's drawn by hand may, the overlap is inside too, unless the loops go opposite ways.
+// area_meaning.stet says exactly what that means.
 pub fn encloses(corners: [Point], point: Point) -> Bool {
-  claim if result { bounds(corners).has(point) }
+  claim if result { bounds(corners).has(point) } by {
+    if not corners.is_empty() and not bounds(corners).has(point) {
+      nothing_winds_beyond(corners, point.place())
+    }
+  }
+
+  claim result
+    == (is_on_outline(corners, point.place())
+      or winding_after(corners, point.place(), corners.size) != 0)
 
   last = corners.last() else return false
-  spec box = bounds(corners)
   var from = last, winding = 0
-  for to in corners {
-    // From the west, every edge that passes the point's latitude counts, so they cancel out.
-    invariant box.has(from)
-    invariant box.has(point)
-      or winding
-        == if point.lng < box.west { is_north(from, point) - is_north(last, point) } else { 0 }
+  for i, to in corners {
+    invariant from.place() == corner_at(corners, i - 1)
+    invariant winding == winding_after(corners, point.place(), i)
+    invariant every j in 0..i {
+      not touches(corner_at(corners, j - 1), corner_at(corners, j), point.place())
+    }
 
+    proof code_agrees_on_edge(from, to, point)
     if is_on_edge(from, to, point) { return true }
     winding += crossing(from, to, point)
     from = to
   }
 
   winding != 0
-}
-
-spec fn is_north(corner: Point, point: Point) -> Int {
-  if corner.lat > point.lat { 1 } else { 0 }
 }
 
 // Positive if the point is to the left of the line, negative to its right, and 0 if it's on it.

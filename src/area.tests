@@ -1,3 +1,6 @@
+import math { pi }
+import random
+
 fn at(lng: Longitude, lat: Latitude) -> Point { Point { lat, lng } }
 
 fn outline(corners: [(Longitude, Latitude)]) -> List<Point> {
@@ -54,6 +57,32 @@ test "what an outline goes round twice is inside" {
   expect encloses(square + square, at(2, 2))
 }
 
+test "what an outline goes round once each way is outside" {
+  clockwise_hole = outline([(1, 1), (1, 3), (5, 3), (5, 1), (1, 1)])
+  ring = outline([(0, 0), (6, 0), (6, 4), (0, 4), (0, 0)]) + clockwise_hole
+  expect encloses(ring, at(3, 1)) and not encloses(ring, at(3, 2))
+}
+
+test "a comb with the most corners allowed has its teeth, and none of the gaps" {
+  // Tooth n runs from x = 4n to 4n + 2, and the spine from y = 0 to 2.
+  var comb = outline([(0, 0)])
+  for n in 0..50 {
+    (west, east) = (4 * n, 4 * n + 2)
+    comb += outline([(west, 2), (west, 4 + n), (east, 4 + n), (east, if n == 49 { 0 } else { 2 })])
+  }
+
+  comb.remove(1)
+  expect comb.size == max_corners and is_outline(comb)
+  for x in -1..=199 {
+    for y in -1..=54 {
+      height = if x % 4 == 3 { 2 } else { 4 + x / 4 }
+      is_in = 0 <= x <= 198 and 0 <= y <= height
+      expect encloses(comb, at(x, y)) == is_in
+      expect encloses(comb.map(corner => at(corner.lat, corner.lng)), at(y, x)) == is_in
+    }
+  }
+}
+
 test "the geometry is exact at the ends of the world" {
   half =
     outline([(-180_000_000, -90_000_000), (180_000_000, -90_000_000), (180_000_000, 90_000_000)])
@@ -85,6 +114,42 @@ test "a triangle encloses just the points that split it into three" (
       parts = size_of(p, b, c) + size_of(a, p, c) + size_of(a, b, p)
       expect encloses(corners, p.point()) == (parts == size_of(a, b, c))
     }
+  }
+}
+
+// Someone at the point watches the pen go round. They're inside if they have to turn right round.
+fn is_circled(corners: [Point], point: Point) -> Bool {
+  var angle = 0.0
+  for i, from in corners {
+    to = corners[(i + 1) % corners.size]
+    (x1, y1) = (from.lng - point.lng, from.lat - point.lat)
+    (x2, y2) = (to.lng - point.lng, to.lat - point.lat)
+    (sine, cosine) = (x1 * y2 - y1 * x2, x1 * x2 + y1 * y2)
+    if sine == 0 and cosine <= 0 { return true }  // The pen goes through them.
+    angle += F64(sine).atan2(F64(cosine))
+  }
+
+  angle.abs() > pi
+}
+
+type CornerCount = Int where 3 <= it <= max_corners
+
+test "a scribble of any size encloses just the points that it circles" (
+  seed: u32,
+  count: CornerCount,
+) {
+  var rng = random.new(seed)
+
+  // The corners are on a grid. The points are on it, between its lines, and a hair to either side.
+  half_step = [1, 37, 4_000_000][rng.below(3)]
+  corners = List.filled_by(count, _ => {
+    at((rng.below(21) - 10) * 2 * half_step, (rng.below(21) - 10) * 2 * half_step)
+  })
+
+  for _ in 0..100 {
+    point =
+      at((rng.below(43) - 21) * half_step + rng.below(3) - 1, (rng.below(43) - 21) * half_step)
+    expect encloses(corners, point) == is_circled(corners, point)
   }
 }
 
