@@ -4,7 +4,7 @@ import sql { Row }
 import server/db { Tx }
 import server/row
 import ./access { Turn }
-import ./matching { Home, Movement, SavedSearch }
+import ./matching { Home, Movement, SavedSearch, Tally }
 import ./price_cut { Cut }
 
 data NewEntry is Row { buyer_id: Int, change_id: Int, movement: Movement }
@@ -23,48 +23,34 @@ pub fn announce(edit tx: Tx, turn: Turn, listing_id: Int, before: Home?, after: 
     returning id
     """))
 
-  var entries = List<NewEntry>()
-  each_batch_of_candidates(edit tx, before, after, searches => {
-    for buyer_id, movement in matching.news(searches, before, after) {
-      entries.push(NewEntry { buyer_id, change_id, movement })
-    }
-  })
-
+  news = tally_candidates(edit tx, before, after).news()
+  entries = news.map((buyer_id, movement) => NewEntry { buyer_id, change_id, movement })
   _ = tx.insert_all(access.all_inboxes(turn), entries)
 }
 
 pub fn count_buyers_gained(edit tx: Tx, cut: Cut) -> Int {
-  var count = 0
-  each_batch_of_candidates(edit tx, cut.before, cut.after, searches => {
-    count += cut.buyers_gained(searches).size
-  })
-
-  count
+  tally_candidates(edit tx, cut.before, cut.after).count_gained()
 }
 
-// A batch is about this many searches, which bounds its memory and how long it holds a core.
+// A batch is this many searches, which bounds its memory and how long it holds a core.
 const batch_size = 500
 
-data Candidates is Row { search_ids: List<Int> }
+// Tallies every search that fits either home, and some that don't.
+fn tally_candidates(edit tx: Tx, before: Home?, after: Home) -> Tally {
+  var tally = Tally(before, after)
+  ids = look_up(edit tx, before else after, after)
+  for batch in ids.chunks(batch_size) { tally.add(read_searches(edit tx, batch)) }
+  tally
+}
 
-// Calls `use` with every search that fits either home, and some that don't. All of one buyer's are
-// in the same batch.
-fn each_batch_of_candidates(edit tx: Tx, before: Home?, after: Home, use: fn([SavedSearch])) {
-  searches = access.all_searches()
-  buyers = tx.all<Candidates>("""
-    select array_agg(id) as search_ids from {searches}
-    where ({might_fit(before else after)}) or ({might_fit(after)})
-    group by buyer_id
-    """)
+fn look_up(edit tx: Tx, one: Home, other: Home) -> List<Int> {
+  tx.all<Int>(
+    "select id from {access.all_searches()} where ({might_fit(one)}) or ({might_fit(other)})"
+  )
+}
 
-  var ids = List<Int>()
-  for index, buyer in buyers {
-    ids.extend(buyer.search_ids)
-    if ids.size >= batch_size or index == buyers.size - 1 {
-      use(tx.all<SavedSearch>("select * from {searches} where id = any({ids})"))
-      ids.clear()
-    }
-  }
+fn read_searches(edit tx: Tx, ids: [Int]) -> List<SavedSearch> {
+  tx.all<SavedSearch>("select * from {access.all_searches()} where id = any({ids})")
 }
 
 // This only narrows the field, by an index. `matching.fits` decides.

@@ -57,14 +57,81 @@ pub fn fits(home: Home, wanted: Criteria) -> Bool {
 
 // ## Who is told of a change
 
-pub data SavedSearch is Row { buyer_id: Int, wanted: Criteria }
+pub data SavedSearch is Row { id: Int, buyer_id: Int, wanted: Criteria }
 
 // A buyer's results are the homes that fit any of their searches.
 pub spec fn is_in_results(searches: [SavedSearch], buyer_id: Int, home: Home) -> Bool {
   any search in searches { search.buyer_id == buyer_id and fits(home, search.wanted) }
 }
 
-pub fn buyers_who_want(searches: [SavedSearch], home: Home) -> Set<Int> {
+pub type Movement = entered | left
+pub Movement is Json
+pub Movement is Row
+
+// What a buyer should be told of a change. `before` is none for a new listing.
+pub spec fn news_for(
+  searches: [SavedSearch],
+  buyer_id: Int,
+  before: Home?,
+  after: Home,
+) -> Movement? {
+  was_in = before is some(home) and is_in_results(searches, buyer_id, home)
+  is_in = is_in_results(searches, buyer_id, after)
+  if is_in == was_in { none } else if is_in { :entered } else { :left }
+}
+
+// Who wanted a home before a change, and who wants it after. Searches are added a batch at a time,
+// and it makes no difference how they're split up, or if one comes twice.
+pub type Tally {
+  pub readonly before: Home?,
+  pub readonly after: Home,
+  pub readonly searches: ProofOnly<List<SavedSearch>> = proof_only([]),
+  wanted_before: Set<Int> = Set(),
+  wanted_after: Set<Int> = Set(),
+}
+  claim every id: Int {
+    @wanted_before.has(id) == (@before is some(home) and is_in_results(@searches, id, home))
+  }
+  claim every id: Int {
+    @wanted_after.has(id) == is_in_results(@searches, id, @after)
+  }
+
+pub fn Tally.new(before: Home?, after: Home) -> Tally { Tally { before, after } }
+
+pub fn Tally.add(edit self, batch: [SavedSearch]) {
+  claim identical(@searches, old @searches + batch)
+
+  if @before is some(home) { @wanted_before.add_all(buyers_who_want(batch, home)) }
+  @wanted_after.add_all(buyers_who_want(batch, @after))
+  @searches = proof_only(@searches + batch)
+}
+
+// What to tell each buyer, by their id.
+pub fn Tally.news(self) -> Map<Int, Movement> {
+  claim every id: Int { result.get(id) == news_for(@searches, id, @before, @after) }
+
+  movements(@wanted_before, @wanted_after)
+}
+
+// The buyers who should be told that the home has entered their results.
+pub spec fn buyers_gained(searches: [SavedSearch], before: Home?, after: Home) -> SpecSet<Int> {
+  claim every id: Int {
+    result.has(id) == (news_for(searches, id, before, after) == :entered)
+  }
+
+  SpecSet.of(searches.map(search => search.buyer_id))
+    .filter(id => news_for(searches, id, before, after) == :entered)
+}
+
+pub fn Tally.count_gained(self) -> Int {
+  claim result == buyers_gained(@searches, @before, @after).size()
+
+  gained = @wanted_after.difference(@wanted_before)
+  prove SpecSet.of(gained.keys()) == buyers_gained(@searches, @before, @after)
+  gained.size
+}
+
+fn buyers_who_want(searches: [SavedSearch], home: Home) -> Set<Int> {
   claim every buyer_id: Int {
     result.has(buyer_id) == is_in_results(searches, buyer_id, home)
   }
@@ -75,28 +142,6 @@ pub fn buyers_who_want(searches: [SavedSearch], home: Home) -> Set<Int> {
   }
 
   buyers
-}
-
-pub type Movement = entered | left
-pub Movement is Json
-pub Movement is Row
-
-// What to tell each buyer, by their id. `before` is none for a new listing. If `searches` has one
-// of a buyer's searches, it must have all of theirs that fit either home.
-pub fn news(searches: [SavedSearch], before: Home?, after: Home) -> Map<Int, Movement> {
-  claim every buyer_id: Int {
-    was_in = before is some(home) and is_in_results(searches, buyer_id, home)
-    is_in = is_in_results(searches, buyer_id, after)
-    match result.get(buyer_id) {
-      some(:entered) => is_in and not was_in
-      some(:left) => was_in and not is_in
-      none => is_in == was_in
-    }
-  }
-
-  wanted_before = if before is some(home) { buyers_who_want(searches, home) } else { Set<Int>() }
-  wanted_after = buyers_who_want(searches, after)
-  movements(wanted_before, wanted_after)
 }
 
 fn movements(before: Set<Int>, after: Set<Int>) -> Map<Int, Movement> {
@@ -131,7 +176,7 @@ pub proof fn nobody_is_offered_what_they_cannot_buy(
   after: Home,
   buyer_id: Int,
 ) {
-  require news(searches, before, after).get(buyer_id) == :entered
+  require news_for(searches, buyer_id, before, after) == :entered
 
   claim after.status is :for_sale
   claim any search in searches {
@@ -145,7 +190,7 @@ pub proof fn rewording_disturbs_nobody(
   address: Address,
   buyer_id: Int,
 ) {
-  claim not news(searches, home, Home { ..home, address }).has(buyer_id)
+  claim news_for(searches, buyer_id, home, Home { ..home, address }) is none
 }
 
 pub proof fn a_price_cut_loses_nobody(
@@ -156,5 +201,5 @@ pub proof fn a_price_cut_loses_nobody(
 ) {
   require price <= home.price
 
-  claim news(searches, home, Home { ..home, price }).get(buyer_id) != :left
+  claim news_for(searches, buyer_id, home, Home { ..home, price }) != :left
 }

@@ -31,7 +31,14 @@ fn up_to(max_price: Price) -> Criteria {
 }
 
 fn search(buyer_id: Int, max_price: Price) -> SavedSearch {
-  SavedSearch { buyer_id, wanted: up_to(max_price) }
+  SavedSearch { id: 0, buyer_id, wanted: up_to(max_price) }
+}
+
+// Each search is in a batch of its own.
+fn news(searches: [SavedSearch], before: Home?, after: Home) -> Map<Int, Movement> {
+  var tally = Tally(before, after)
+  for batch in searches.chunks(1) { tally.add(batch) }
+  tally.news()
 }
 
 test "a home fits at each limit, and not one past it" {

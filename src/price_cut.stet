@@ -20,23 +20,14 @@ pub fn Cut.new(home: Home, price: Price) -> Cut {
   }
 }
 
-// The ids of the buyers whom the cut would reach, and who aren't reached already.
-pub fn Cut.buyers_gained(self, searches: [SavedSearch]) -> Set<Int> {
-  claim every buyer_id: Int {
-    result.has(buyer_id) == (matching.news(searches, @before, @after).get(buyer_id) == :entered)
-  }
-
-  reached = matching.buyers_who_want(searches, @before)
-  matching.buyers_who_want(searches, @after).difference(reached)
-}
-
 // Whatever the listing and whatever the cut, moving budgets about inside their steps changes
 // nothing.
 pub proof fn budgets_are_hidden(cut: Cut, real: [SavedSearch], other: [SavedSearch]) {
   require real.size == other.size
   require every i in 0..real.size { are_alike(real[i], other[i]) }
 
-  claim cut.buyers_gained(real) == cut.buyers_gained(other)
+  claim matching.buyers_gained(real, cut.before, cut.after)
+    == matching.buyers_gained(other, cut.before, cut.after)
 }
 
 spec fn are_alike(a: SavedSearch, b: SavedSearch) -> Bool {
