@@ -147,15 +147,16 @@ pub proof fn a_point_survives_floats(point: Point) {
 // The database looks an area up by this, and compares it with a home's `degrees`.
 pub data LookupBox { low: Degrees, high: Degrees }
 
+pub spec fn LookupBox.has(self, at: Degrees) -> Bool {
+  @low.lat <= at.lat <= @high.lat and @low.lng <= at.lng <= @high.lng
+}
+
 pub fn lookup_box(corners: [Point]) -> LookupBox {
   require not corners.is_empty()
 
   // The lookup misses no home, even after rounding to floats.
   claim every point: Point {
-    at = point.degrees()
-    if encloses(corners, point) {
-      result.low.lat <= at.lat <= result.high.lat and result.low.lng <= at.lng <= result.high.lng
-    }
+    if encloses(corners, point) { result.has(point.degrees()) }
   }
 
   box = bounds(corners)

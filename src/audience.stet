@@ -4,7 +4,8 @@ import sql { Row }
 import server/db { Tx }
 import server/row
 import ./access { Turn }
-import ./matching { Home, Movement, SavedSearch, Tally }
+import ./area
+import ./matching { Criteria, Home, Movement, SavedSearch, Tally }
 import ./price_cut { Cut }
 
 data NewEntry is Row { buyer_id: Int, change_id: Int, movement: Movement }
@@ -12,6 +13,15 @@ data NewEntry is Row { buyer_id: Int, change_id: Int, movement: Movement }
 // Adds an entry to the inbox of each buyer whose results the listing has entered or left. It's in
 // the listing's own transaction, so either both are saved or neither is.
 pub fn announce(edit tx: Tx, turn: Turn, listing_id: Int, before: Home?, after: Home) {
+  claim deliver.calls.size <= 1
+  claim every table: List<SavedSearch> {
+    if succeeds and database_has(table) {
+      any deliver(_, _, _, news) returned _ {
+        every id: Int { news.get(id) == matching.news_for(table, id, before, after) }
+      }
+    }
+  }
+
   // Every change takes a number, even if nobody is told of it. Otherwise the gaps in one buyer's
   // numbers would show whether a price had met another buyer's budget.
   at = after.location.degrees()
@@ -24,24 +34,98 @@ pub fn announce(edit tx: Tx, turn: Turn, listing_id: Int, before: Home?, after: 
     """))
 
   news = tally_candidates(edit tx, before, after).news()
+  deliver(edit tx, turn, change_id, news)
+}
+
+fn deliver(edit tx: Tx, turn: Turn, change_id: Int, news: Map<Int, Movement>) {
   entries = news.map((buyer_id, movement) => NewEntry { buyer_id, change_id, movement })
   _ = tx.insert_all(access.all_inboxes(turn), entries)
 }
 
 pub fn count_buyers_gained(edit tx: Tx, cut: Cut) -> Int {
-  tally_candidates(edit tx, cut.before, cut.after).count_gained()
+  claim fails == has_lookup_failed()
+  claim every table: List<SavedSearch> {
+    if succeeds and database_has(table) {
+      result == matching.buyers_gained(table, cut.before, cut.after).size()
+    }
+  }
+
+  tally = tally_candidates(edit tx, cut.before, cut.after)
+  prove every table: List<SavedSearch> {
+    if database_has(table) {
+      matching.buyers_gained(tally.searches, tally.before, tally.after)
+        == matching.buyers_gained(table, cut.before, cut.after)
+    }
+  }
+
+  tally.count_gained()
 }
 
 // A batch is this many searches, which bounds its memory and how long it holds a core.
 const batch_size = 500
 
-// Tallies every search that fits either home, and some that don't.
+// Reads only the searches that might fit, and has the same news as if it had read them all.
 fn tally_candidates(edit tx: Tx, before: Home?, after: Home) -> Tally {
+  claim fails == has_lookup_failed()
+  claim every table: List<SavedSearch> {
+    if succeeds and database_has(table) {
+      every id: Int {
+        matching.news_for(result.searches, id, result.before, result.after)
+          == matching.news_for(table, id, before, after)
+      }
+    }
+  }
+
   var tally = Tally(before, after)
   ids = look_up(edit tx, before else after, after)
-  for batch in ids.chunks(batch_size) { tally.add(read_searches(edit tx, batch)) }
+  var done = 0
+  while done < ids.size {
+    invariant 0 <= done <= ids.size
+    invariant identical(tally.before, before) and identical(tally.after, after)
+    invariant not has_lookup_failed()
+    invariant every table: List<SavedSearch> {
+      if database_has(table) { are_rows_with_ids(tally.searches, table, ids[..done]) }
+    }
+
+    end = min(done + batch_size, ids.size)
+    tally.add(read_searches(edit tx, ids[done..end]))
+    done = end
+  }
+
   tally
 }
+
+// ## The two statements
+
+// A proof can't see what a statement does, so this is what the claims assume, and only tests check.
+// The table stands still during a turn, and during a query's snapshot.
+pub spec fn database_has(table: [SavedSearch]) -> Bool {
+  every look_up(_, one, other) returned ids {
+    every search in table {
+      if passes_lookup(one, search.wanted) or passes_lookup(other, search.wanted) {
+        ids.has(search.id)
+      }
+    }
+  } and every read_searches(_, ids) returned rows { are_rows_with_ids(rows, table, ids) }
+}
+
+// What `might_fit` asks in SQL.
+spec fn passes_lookup(home: Home, wanted: Criteria) -> Bool {
+  area.lookup_box(wanted.area.value).has(home.location.degrees()) and wanted.max_price >= home.price
+}
+
+spec fn are_rows_with_ids(rows: [SavedSearch], table: [SavedSearch], ids: [Int]) -> Bool {
+  every found in rows {
+    any search in table { identical(search, found) }
+  }
+    and every search in table {
+      if ids.has(search.id) {
+        any found in rows { identical(search, found) }
+      }
+    }
+}
+
+pub spec fn has_lookup_failed() -> Bool { look_up failed _ or read_searches failed _ }
 
 fn look_up(edit tx: Tx, one: Home, other: Home) -> List<Int> {
   tx.all<Int>(
