@@ -1,6 +1,5 @@
 // Agents add listings, revise them, and ask what a price cut would do.
 import error
-import json { Json }
 import server/db { Page, Tx }
 import server/http { Created }
 import server/owned
@@ -8,8 +7,8 @@ import server/row_ids { Id }
 import server/verbs { Verbs }
 import ./access { Agent, Listings }
 import ./audience
-import ./matching { Home, Price }
-import ./price_cut { Cut }
+import ./matching { Home, Price, SavedSearch }
+import ./price_cut { Cut, Reach }
 import ./publishing { Listing }
 
 pub fn add_routes(edit router: http.Router<Text>) {
@@ -42,10 +41,23 @@ fn revise_listing(agent: Agent, edit tx: Tx, id: Id<Listings>, patch: http.Patch
 }
 
 data Proposal is http.Query { price: Price }
-data Reach is Json { from_price: Price, to_price: Price, more_buyers: Int }
 
 fn show_reach(agent: Agent, edit tx: Tx, id: Id<Listings>, proposal: Proposal) -> Reach {
-  home = error.found(tx.find<Listing>(access.own_listings(agent), id)).home.value
+  claim every table: List<SavedSearch> {
+    if succeeds and audience.database_has(table) {
+      any find_own_home(_, _, found_id) returned home {
+        found_id == id and price_cut.is_reply(result, table, home, proposal.price)
+      }
+    }
+  }
+
+  // Nothing in a search decides whether the agent is refused.
+  claim fails
+    == (find_own_home failed _
+      or any find_own_home(_, _, _) returned home { proposal.price > home.price }
+      or audience.has_lookup_failed())
+
+  home = find_own_home(edit tx, agent, id)
   if proposal.price > home.price {
     fail error.bad_request("That's more than the listing's price.", code: "not_a_cut")
   }
@@ -56,4 +68,8 @@ fn show_reach(agent: Agent, edit tx: Tx, id: Id<Listings>, proposal: Proposal) -
     to_price: cut.after.price,
     more_buyers: audience.count_buyers_gained(edit tx, cut),
   }
+}
+
+fn find_own_home(edit tx: Tx, agent: Agent, id: Id<Listings>) -> Home {
+  error.found(tx.find<Listing>(access.own_listings(agent), id)).home.value
 }

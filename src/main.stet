@@ -24,6 +24,9 @@ import ./searches
 claim never uses access.listings_to_change except [publishing.add, publishing.revise]
 claim never uses audience.announce except [publishing.add, publishing.revise]
 
+// That reply is proved to hide budgets, so no other may be made from a count.
+claim never uses audience.count_buyers_gained except [listings.show_reach]
+
 fn add_routes(edit router: http.Router<Text>) {
   accounts.add_routes(edit router)
   listings.add_routes(edit router)

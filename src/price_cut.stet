@@ -1,5 +1,6 @@
 // What an agent may learn about a price cut. An exact count at any price would let them find one
 // buyer's budget by halving, so only prices that are a whole number of steps are ever compared.
+import json { Json }
 import ./matching { Home, Price, SavedSearch }
 
 const price_step = 5000
@@ -20,19 +21,67 @@ pub fn Cut.new(home: Home, price: Price) -> Cut {
   }
 }
 
-// Whatever the listing and whatever the cut, moving budgets about inside their steps changes
+// ## The reply
+
+pub data Reach is Json { from_price: Price, to_price: Price, more_buyers: Int }
+
+// All that an agent is told when they ask about cutting this home to this price.
+pub spec fn is_reply(reply: Reach, searches: [SavedSearch], home: Home, price: Price) -> Bool {
+  (from_price, to_price) = (rounded(home.price), rounded(price))
+  reply == Reach { from_price, to_price, more_buyers: reply.more_buyers }
+    and reply.more_buyers == gained(searches, home, from_price, to_price).size()
+}
+
+spec fn gained(searches: [SavedSearch], home: Home, from: Price, to: Price) -> SpecSet<Int> {
+  matching.buyers_gained(searches, Home { ..home, price: from }, Home { ..home, price: to })
+}
+
+// The rules don't use `price_step`, so that a finer step can't quietly give more away.
+const band = 5000
+
+spec fn rounded(price: Price) -> Price { (price + band - 1) / band * band }
+
+// A buyer is only miscounted if they have a budget that the rounding passed over. So between two
+// prices that need no rounding, the count is exact.
+pub proof fn only_rounding_miscounts(
+  searches: [SavedSearch],
+  home: Home,
+  price: Price,
+  buyer_id: Int,
+) {
+  require gained(searches, home, rounded(home.price), rounded(price)).has(buyer_id)
+    != gained(searches, home, home.price, price).has(buyer_id)
+
+  claim any search in searches {
+    budget = search.wanted.max_price
+    search.buyer_id == buyer_id
+      and (price <= budget < rounded(price) or home.price <= budget < rounded(home.price))
+  }
+}
+
+// Whatever the listing and whatever the cut, moving budgets about inside their bands changes
 // nothing.
-pub proof fn budgets_are_hidden(cut: Cut, real: [SavedSearch], other: [SavedSearch]) {
+pub proof fn budgets_are_hidden(
+  home: Home,
+  price: Price,
+  real: [SavedSearch],
+  other: [SavedSearch],
+  real_reply: Reach,
+  other_reply: Reach,
+) {
   require real.size == other.size
   require every i in 0..real.size { are_alike(real[i], other[i]) }
+  require is_reply(real_reply, real, home, price), is_reply(other_reply, other, home, price)
 
-  claim matching.buyers_gained(real, cut.before, cut.after)
-    == matching.buyers_gained(other, cut.before, cut.after)
+  claim real_reply == other_reply
+
+  (from, to) = (rounded(home.price), rounded(price))
+  prove gained(real, home, from, to) == gained(other, home, from, to)
 }
 
 spec fn are_alike(a: SavedSearch, b: SavedSearch) -> Bool {
   a.buyer_id == b.buyer_id
-    and a.wanted.max_price / price_step == b.wanted.max_price / price_step
+    and a.wanted.max_price / band == b.wanted.max_price / band
     and a.wanted.min_bedrooms == b.wanted.min_bedrooms
     and a.wanted.min_bathrooms == b.wanted.min_bathrooms
     and identical(a.wanted.features, b.wanted.features)
