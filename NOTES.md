@@ -4,8 +4,11 @@
 - **How sharp may the count for a price cut be?** An agent who gets exact counts for any price can
   find one buyer's budget to the dollar in about 20 questions, by halving. The spec says that they
   never see a budget, so the safer rule was chosen: both prices are rounded up to a multiple of
-  5,000, and the reply says which two it compared. A count of 1 still shows that some unnamed buyer's
-  limit is in one such band. Should the bands be wider, or small counts be withheld too?
+  5,000, and the reply says which two it compared. That falls short of the spec in two ways (rules 5
+  and 6). A cut inside one band counts 0, whoever it would reach. And an agent can still find a lone
+  buyer's band, which is the budget itself if that's a multiple of 5,000. By editing a listing they
+  can probe that unnamed buyer's area, rooms and features too. Wider bands, or withholding small
+  counts, would hide more and miscount more. Which matters most?
 - **Is a match a buyer's, or a search's?** It's taken to be the buyer's. A home that leaves one of
   their searches and enters another, or starts to fit a second one, was in their results and still
   is, so it makes no entry.
@@ -20,9 +23,14 @@
 3. An edit that leaves a home in my results, or out of them, gives me no entry.
 4. I'm never offered a home that's over my limit, short of rooms, missing a feature that I require,
    outside my area or off the market.
-5. An agent never learns my name or my budget, and no other buyer sees my searches or my inbox.
-6. The count that I get for a price cut is the number of buyers who'd be told of that cut. Each
-   counts once, and asking changes nothing.
+5. An agent never sees my name or my searches, and no other buyer sees my searches or my inbox. Of
+   an agent's replies, my searches affect only the counts for price cuts, and those are the same
+   wherever my budget is in its band of 5,000, such as 300,000 to 304,999. The band isn't hidden: if
+   I'm the only buyer who covers a home, about ten questions find it, though not whose it is.
+6. The count that I get for a price cut is the number of buyers who'd be told of a cut between the
+   two prices in the reply, which are mine rounded up to multiples of 5,000. Each counts once, and
+   asking changes nothing. If either price was rounded, my real cut may reach more or fewer, but
+   only by buyers with a budget that the rounding passed over. So 305,000 to 301,000 counts 0.
 7. Nobody else can change my listings.
 
 ## Other rules

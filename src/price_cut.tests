@@ -1,4 +1,6 @@
+import sql
 import server/scenarios { TestClient }
+import server/test_db
 import server/two_worlds
 import ./helpers {
   agent, buyer, inbox_of, list_home, revise, search_body, search_up_to, with_server,
@@ -43,6 +45,127 @@ test "only a listing's agent may ask, and only about a cut" {
     expect agent("bea").get("{path}?price=1").status() == 404
     expect buyer("ann").get("{path}?price=1").status() == 403
     for query in ["", "?price=0", "?price=500001"] { expect al.get(path + query).status() == 400 }
+  })
+}
+
+// 300 buyers in London, with two at each thousand from 200,000 to 349,000.
+fn with_crowd(scene: fn()) {
+  buyers: Sql = "insert into account (name, role) select 'x', 'buyer' from generate_series(1, 300)"
+  searches: Sql = """
+    insert into search (buyer_id, name, max_price, min_bedrooms, min_bathrooms, features, area, bounds)
+    select id, 'x', 200000 + id % 150 * 1000, 0, 0, array[]::text[], {helpers.london},
+      box(point(-1, 51), point(1, 52))
+    from account where role = 'buyer'
+    """
+
+  helpers.with_rows([buyers, searches], scene)
+}
+
+// Lists a home at one price and cuts it to the other. Returns how many buyers that told.
+fn told_of_cut(client: TestClient, from: Int, to: Int) -> Int {
+  revise(client, list_home(client, from), "\{\"price\":{to}}")
+  test_db.rows("select 1 from inbox_entry where change_id = (select max(id) from change)").size
+}
+
+test "the count is for the rounded prices, so the real cut may reach more buyers or fewer" {
+  with_crowd(() => {
+    al = agent("al")
+    for (from, to, counted, told) in [
+      (305_000, 300_000, 10, 10),
+      (305_000, 301_000, 0, 8),
+      (301_000, 300_000, 10, 2),
+      (312_000, 299_000, 30, 26),
+    ] {
+      expect more_buyers(al, list_home(al, from), to) == counted
+      expect told_of_cut(al, from, to) == told
+    }
+  })
+}
+
+test "by halving, an agent finds a lone buyer's band, and nothing finer" {
+  with_server(() => {
+    (ann, al) = (buyer("ann"), agent("al"))
+    _ = search_up_to(ann, each(300_000, 302_345, 304_999))
+    id = list_home(al, 1_000_000)
+    var reached = 1, missed = 1_000_000
+    while missed - reached > 1 {
+      price = (reached + missed) / 2
+      if more_buyers(al, id, price) == 1 { reached = price } else { missed = price }
+    }
+
+    expect reached == 300_000
+  })
+}
+
+// There are few bands, so that budgets and prices often share one.
+type Band = Int where 60 <= it <= 62
+type Offset = Int where 0 <= it <= 4999
+type AskingPrice = Int where 300_000 <= it <= 320_000
+type Discount = Int where 0 <= it <= 15_000
+type Who = Int where 0 <= it <= 2
+
+data Budget { who: Who, band: Band, offset: Offset, other_offset: Offset }
+type Budgets = List<Budget> where it.size <= 5
+
+test "no reply changes when budgets move within their bands" (budgets: Budgets, offset: Offset) {
+  set_time_limit(2m)
+  with_server(() => {
+    (buyers, al) = ([buyer("ann"), buyer("bo"), buyer("cy")], agent("al"))
+    ids = budgets.map(one => search_up_to(buyers[one.who], one.band * 5000 + one.offset))
+
+    // The best prices to probe with are those that part a budget from the one that replaces it.
+    probes = budgets.map(one => one.band * 5000 + max(one.offset, one.other_offset))
+    prices = probes + [300_000, 305_000 + offset, 315_000]
+    var paths = List<Text>()
+    for from in prices {
+      id = list_home(al, from)
+      paths += prices.map(to => "/listings/{id}/reach?price={to}")
+    }
+
+    replies = paths.map(path => al.get(path).body)
+    for i, moved in budgets {
+      patch = "\{\"max_price\":{moved.band * 5000 + moved.other_offset}}"
+      expect buyers[moved.who].patch("/searches/{ids[i]}", patch).status() == 200
+    }
+
+    expect paths.map(path => al.get(path).body) == replies
+  })
+}
+
+test "the count is how many are told of a cut between the reply's prices" (
+  budgets: Budgets,
+  price: AskingPrice,
+  discount: Discount,
+) {
+  set_time_limit(2m)
+  with_server(() => {
+    (buyers, al) = ([buyer("ann"), buyer("bo"), buyer("cy")], agent("al"))
+    for one in budgets {
+      _ = search_up_to(buyers[one.who], one.band * 5000 + one.offset)
+    }
+
+    reply = al.get("/listings/{list_home(al, price)}/reach?price={price - discount}")
+    told = told_of_cut(al, reply.int_at("from_price"), reply.int_at("to_price"))
+    expect reply.int_at("more_buyers") == told
+  })
+}
+
+test "an agent can't tell that their changes are reaching a buyer whom no count includes" {
+  set_time_limit(5m)
+  two_worlds.run(with_server, worlds => {
+    (ann, al) = (buyer("ann"), agent("al"))
+
+    // Ann can afford any price, so no cut gains her.
+    _ = worlds.secretly(
+      owner: ann,
+      outsiders: [al],
+      () => ann.post("/searches", search_body(ann, 1_000_000_000_000)),
+    )
+
+    id = list_home(al, 500_000)
+    _ = more_buyers(al, id, 1)
+    revise(al, id, `{"status":"sold"}`)
+    revise(al, id, `{"status":"for_sale"}`)
   })
 }
 
