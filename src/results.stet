@@ -1,9 +1,10 @@
 // Matching forward: the homes that fit a buyer's searches now.
 import error
+import sql
 import server/db { Page, Tx }
 import server/http
 import server/verbs { Verbs }
-import ./access { Buyer }
+import ./access { Buyer, Searches }
 import ./matching { Criteria }
 import ./publishing { Listing }
 
@@ -22,9 +23,18 @@ const batch_size = 250
 const max_batches = 40
 
 fn list_results(buyer: Buyer, edit tx: Tx, wanted: Wanted) -> Page<Listing> {
+  // Whatever the statement below finds, no home is shown unless it fits a search.
+  claim if succeeds {
+    any read_criteria(_, _) returned asked {
+      every listing in result.items {
+        any each in asked { matching.fits(listing.home.value, each) }
+      }
+    }
+  }
+
   var searches = access.own_searches(buyer)
   if wanted.search_id is some(id) { searches = searches.where("id = {id}") }
-  criteria = tx.all<Criteria>("select * from {searches}")
+  criteria = read_criteria(edit tx, searches)
   if criteria.is_empty() and wanted.search_id is not none { fail error.not_found() }
 
   var items = List<Listing>(), last_read = wanted.after
@@ -54,4 +64,8 @@ fn list_results(buyer: Buyer, edit tx: Tx, wanted: Wanted) -> Page<Listing> {
   }
 
   Page { items, next: "{last_read}" }
+}
+
+fn read_criteria(edit tx: Tx, searches: sql.Rows<Searches>) -> List<Criteria> {
+  tx.all<Criteria>("select * from {searches}")
 }
