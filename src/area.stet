@@ -53,6 +53,8 @@ pub fn encloses(corners: [Point], point: Point) -> Bool {
   var from = last, winding = 0
   for i, to in corners {
     invariant from.place() == corner_at(corners, i - 1)
+
+    // The edges so far have been counted, and the point is on none of them.
     invariant winding == winding_after(corners, point.place(), i)
     invariant every j in 0..i {
       not touches(corner_at(corners, j - 1), corner_at(corners, j), point.place())

@@ -22,8 +22,6 @@ proof fn code_agrees_on_edge(a: Point, b: Point, point: Point) {
   spec side = turn(a.place(), b.place(), point.place())
   claim is_on_edge(a, b, point) == touches(a.place(), b.place(), point.place())
   claim crossing(a, b, point) == passes_east(a.place(), b.place(), point.place(), side)
-
-  prove side_of_line(a, b, point) == side
 }
 
 // ## Round the outline
@@ -58,8 +56,6 @@ proof fn side_from_afar(a: Place, b: Place, at: Place) {
   spec passes = passes_east(a, b, at, turn(a, b, at))
   claim if at.lng < min(a.lng, b.lng) { passes == Int(b.lat > at.lat) - Int(a.lat > at.lat) }
   claim if at.lng > max(a.lng, b.lng) { passes == 0 }
-
-  prove turn(a, b, at) == (a.lng - at.lng) * (b.lat - at.lat) - (b.lng - at.lng) * (a.lat - at.lat)
 }
 
 proof fn walking_changes_winding(corners: [Point], start: Place, end: Place, edges: Int) {
@@ -117,16 +113,8 @@ proof fn one_edge_balances(a: Place, b: Place, start: Place, end: Place) {
     b: turn(start, end, b),
   }
 
-  in_line_is_past_an_end(a, b, start)
-  in_line_is_past_an_end(a, b, end)
-  lines_meet(a, b, start, end, start.lat)
   lines_meet(a, b, start, end, end.lat)
-  lines_meet(a, b, start, end, a.lat)
-  lines_meet(a, b, start, end, b.lat)
-  turn_of_level_pair(start, end, a)
-  turn_of_level_pair(start, end, b)
   turn_of_level_pair(a, b, start)
-  turn_of_level_pair(a, b, end)
   if start.lat == end.lat {
     level_walk_balances(a, b, start, end, side)
   } else {
@@ -137,14 +125,6 @@ proof fn one_edge_balances(a: Place, b: Place, start: Place, end: Place) {
 spec fn is_past_an_end(a: Place, b: Place, at: Place) -> Bool {
   not (min(a.lat, b.lat) <= at.lat <= max(a.lat, b.lat))
     or (a.lat == b.lat and not (min(a.lng, b.lng) <= at.lng <= max(a.lng, b.lng)))
-}
-
-proof fn in_line_is_past_an_end(a: Place, b: Place, at: Place) {
-  require not touches(a, b, at)
-
-  claim turn(a, b, at) != 0 or is_past_an_end(a, b, at)
-
-  prove turn(a, b, at) == (a.lng - at.lng) * (b.lat - at.lat) - (b.lng - at.lng) * (a.lat - at.lat)
 }
 
 // The two lines meet at one latitude, whichever of them it's measured along.
