@@ -127,10 +127,16 @@ spec fn are_rows_with_ids(rows: [SavedSearch], table: [SavedSearch], ids: [Int])
 
 pub spec fn has_lookup_failed() -> Bool { look_up failed _ or read_searches failed _ }
 
+data Candidates is Row { search_ids: List<Int>? }
+
+// The ids come as one array. With a row for each, a few million would use up a request's memory.
 fn look_up(edit tx: Tx, one: Home, other: Home) -> List<Int> {
-  tx.all<Int>(
-    "select id from {access.all_searches()} where ({might_fit(one)}) or ({might_fit(other)})"
-  )
+  candidates = row.required(tx.one<Candidates>("""
+    select array_agg(id) as search_ids from {access.all_searches()}
+    where ({might_fit(one)}) or ({might_fit(other)})
+    """))
+
+  candidates.search_ids else []
 }
 
 fn read_searches(edit tx: Tx, ids: [Int]) -> List<SavedSearch> {
