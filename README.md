@@ -58,8 +58,14 @@ header is done once, except that asking for a token always makes a new one.
 
 ## What's proved
 
-These hold for the functions in src/matching.stet, src/price_cut.stet and src/area.stet, whatever
-searches they're given.
+**Areas** (src/area.stet, src/area_meaning.stet)
+
+- For any outline, a point passes the area test just when it's on the outline, or a straight walk to
+  it from anywhere beyond the area's box crosses the outline more often one way than the other.
+- The box that an area is looked up by, in floats, has every point that passes the test. Turning a
+  point into floats and back doesn't move it. What Postgres does with those floats is only tested.
+
+**Matching** (src/matching.stet, src/results.stet)
 
 - A home fits a search just when it's for sale, within the price limit, has the rooms and every
   required feature, and passes the area test.
@@ -67,25 +73,56 @@ searches they're given.
   searches and fitted none, `left` if it's the other way round, and otherwise nothing.
 - No home enters the results of a buyer who can't afford it, or while it's off the market. Changing
   only the address tells nobody anything, and a price cut loses nobody.
-- The buyers who are counted for a cut are just those who'd be told of it, at the rounded prices.
-  They're the same wherever each budget is within its band of 5,000.
-- The area test accepts no point outside the box that the area is looked up by.
+- Each home on a page of results fits one of the searches that were read for it. That those are the
+  buyer's own, and that no home is left out, is only tested.
+
+**Announcing** (src/publishing.stet, src/audience.stet, src/main.stet)
+
+- Only two functions can call `access.listings_to_change`, which is how a statement gets to write
+  listings. If either succeeds, it has announced one change: the new home that it was given, or the
+  one that it read and its revision.
+- The news that's handed on to be saved is what testing every saved search would give, although only
+  some are looked up, and those in batches. Saving it as entries is only tested.
+
+**The count for a cut** (src/price_cut.stet, src/listings.stet)
+
+- The reply has both prices, rounded up to multiples of 5,000, and the number of buyers who'd be
+  told of a cut between those two. No other handler can call the function that counts.
+- A buyer is only counted wrongly for the real cut if they have a budget that the rounding passed
+  over. So the count is exact if neither price was rounded.
+- The reply is the same wherever each budget is in its band of 5,000. The request is only refused
+  if the listing can't be found, the price is a rise, or reading the searches fails. The band itself
+  isn't hidden (NOTES.md, rule 5), and nor is how long a reply takes.
+
+A proof can't see what SQL does. So the claims about the news and the count assume that the lookup
+finds each search whose box and budget cover the home, that reading by id returns those rows, and
+that the searches stand still meanwhile. `database_has` in src/audience.stet says that exactly. No
+claim says that a request won't panic or run out of time.
+
+## What's checked as it runs
+
+The ranges of all inputs are checked as each request is read. Whoever writes to it, the database
+refuses to commit any of these:
+
+- A listing that differs from its last announced change, or has none. This doesn't check the entries.
+- The deletion of a listing.
+- A search whose box leaves out a corner of its area.
+- A second entry for one buyer and one change.
 
 ## What's only tested
 
-- That the area test is right. It's compared with pictures and with a second formula for triangles.
-- Everything in SQL: finding the searches that might fit, adding up their batches, saving entries and
-  listing results. The whole server is compared with a plain model of the spec.
+- Everything in SQL, including what those proofs assume, and reading and writing JSON. The whole
+  server is compared with a plain model of the spec, and tried with homes on the corners of
+  street-sized areas around the world.
 - That no entry is lost, repeated or out of order through crashes, retries and races, including
-  between two real copies. The database also refuses a second entry for one buyer and one change.
-- That each person reaches only their own data, and that replies show an agent nothing else of a
-  buyer. How long a reply takes isn't hidden.
-
-The ranges of all inputs are checked as each request is read.
+  between two real copies.
+- That each person reaches only their own data, and that an agent's other replies show nothing of a
+  buyer.
+- That an outline with too few corners, or too many, or an edge that's too long, is refused.
 
 ## Size
 
 Measured by hand on four cores, with 200,000 searches and 300,000 listings: a change that about 150
-searches cover takes 7 ms, and one that enters 100,000 buyers' results takes 3 s. Changes to listings
+searches cover takes 7 ms, and one that enters 100,000 buyers' results takes 2 s. Changes to listings
 and searches take turns, so that made about 120 a second, and more copies don't raise it. The server
-peaked at 180 MB.
+peaked at 180 MB. Adding the database's checks to that many rows took 4 s, once, at startup.
