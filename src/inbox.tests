@@ -1,4 +1,6 @@
-import server/scenarios
+import json
+import tasks
+import server/scenarios { set_peer, wait }
 import server/two_worlds
 import ./helpers { agent, buyer, inbox_of, list_home, revise, search_up_to, with_server }
 
@@ -94,5 +96,28 @@ test "an entry's number doesn't show whether another buyer was told of an earlie
     )
 
     revise(al, list_home(al, 400_000), `{"price":100000}`)
+  })
+}
+
+test "the entries' times are in order, even if one change overtakes another" {
+  with_server(() => {
+    (ann, al, bea) = (buyer("ann"), agent("al"), agent("bea"))
+    _ = search_up_to(ann, 400_000)
+    _ = tasks.map([al, bea], client => list_home(client, 500_000))  // This opens two connections.
+
+    // Al starts first, but his key costs him a trip to the database before he asks for the turn.
+    set_peer("sql", :slow(100ms))
+    _ = tasks.all(
+      () => list_home(al.with_header("idempotency-key", "k"), 400_000),
+      () => {
+        wait(10ms)
+        list_home(bea, 399_000)
+      },
+    )
+
+    inbox = ann.get("/inbox")
+    expect [0, 1].map(i => inbox.int_at("items.{i}.home.price")) == [399_000, 400_000]
+    times = [0, 1].map(i => json.decode<Moment>(inbox.json_at("items.{i}.at")))
+    expect times.is_sorted()
   })
 }
