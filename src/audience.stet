@@ -23,13 +23,14 @@ pub fn announce(edit tx: Tx, turn: Turn, listing_id: Int, before: Home?, after: 
   }
 
   // Every change takes a number, even if nobody is told of it. Otherwise the gaps in one buyer's
-  // numbers would show whether a price had met another buyer's budget.
+  // numbers would show whether a price had met another buyer's budget. It's dated by the clock,
+  // since `now()` is from before the wait for the turn.
   at = after.location.degrees()
   change_id = row.required(tx.execute_one<Int>("""
     insert into {access.changes_to_add(turn)}
-      (listing_id, address, price, bedrooms, bathrooms, features, lat, lng, status)
-    values ({listing_id}, {after.address}, {after.price}, {after.bedrooms}, {after.bathrooms},
-      {after.features}::text[], {at.lat}, {at.lng}, {after.status})
+      (at, listing_id, address, price, bedrooms, bathrooms, features, lat, lng, status)
+    values (clock_timestamp(), {listing_id}, {after.address}, {after.price}, {after.bedrooms},
+      {after.bathrooms}, {after.features}::text[], {at.lat}, {at.lng}, {after.status})
     returning id
     """))
 
