@@ -1,5 +1,5 @@
 import sql
-import server/scenarios { TestClient }
+import server/scenarios { TestClient, set_peer }
 import server/test_db
 import server/two_worlds
 import ./helpers {
@@ -184,5 +184,33 @@ test "an agent can't tell two budgets in one step apart, even by repricing the l
     _ = more_buyers(al, id, 452_500)
     revise(al, id, `{"price":452500}`)
     _ = more_buyers(al, id, 400_000)
+  })
+}
+
+// ## How long a reply takes
+
+const trip = 200ms
+
+// Statements take no time in a scene, so this slows the link to the database and counts the trips.
+fn trips_taken(request: fn()) -> Int {
+  set_peer("sql", :slow(trip))
+  start = Clock.monotonic()
+  request()
+  taken = Clock.monotonic() - start
+  set_peer("sql", :ok)
+  (taken + trip / 2).ms() / trip.ms()
+}
+
+test "repricing a withdrawn home takes as long on either side of a buyer's budget" {
+  with_server(() => {
+    (ann, al) = (buyer("ann"), agent("al"))
+    _ = search_up_to(ann, 302_345)
+    id = list_home(al, 300_000)
+    revise(al, id, `{"status":"withdrawn"}`)
+    revise(al, id, `{"price":304000}`)
+
+    over_budget = trips_taken(() => revise(al, id, `{"price":302346}`))
+    within_budget = trips_taken(() => revise(al, id, `{"price":302345}`))
+    expect within_budget == over_budget
   })
 }
