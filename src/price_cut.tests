@@ -3,8 +3,10 @@ import server/scenarios { TestClient, set_peer }
 import server/test_db
 import server/two_worlds
 import ./helpers {
-  agent, buyer, inbox_of, list_home, revise, search_body, search_up_to, with_server,
+  agent, buyer, inbox_of, list_home, listing_body, revise, search_body, search_up_to,
+  with_one_connection, with_server,
 }
+import ./matching { Status }
 
 with scenarios
 
@@ -189,7 +191,7 @@ test "an agent can't tell two budgets in one step apart, even by repricing the l
 
 // ## How long a reply takes
 
-const trip = 200ms
+const trip = 400ms
 
 // Statements take no time in a scene, so this slows the link to the database and counts the trips.
 fn trips_taken(request: fn()) -> Int {
@@ -202,15 +204,54 @@ fn trips_taken(request: fn()) -> Int {
 }
 
 test "repricing a withdrawn home takes as long on either side of a buyer's budget" {
-  with_server(() => {
+  with_one_connection(() => {
     (ann, al) = (buyer("ann"), agent("al"))
     _ = search_up_to(ann, 302_345)
     id = list_home(al, 300_000)
     revise(al, id, `{"status":"withdrawn"}`)
-    revise(al, id, `{"price":304000}`)
+    for price in [300_001, 300_002, 304_000] {  // to warm up
+      _ = trips_taken(() => revise(al, id, "\{\"price\":{price}}"))
+    }
 
     over_budget = trips_taken(() => revise(al, id, `{"price":302346}`))
     within_budget = trips_taken(() => revise(al, id, `{"price":302345}`))
     expect within_budget == over_budget
+  })
+}
+
+// Each of an agent's requests that reads searches, for a home at this price.
+fn trips_to_probe(client: TestClient, price: Int, status: Status, bedrooms: Int) -> List<Int> {
+  body = listing_body(client, price)
+    .replace(`"bedrooms":3`, "\"bedrooms\":{bedrooms},\"status\":\"{status.name}\"")
+  id = list_home(client, 320_000)
+  [
+    trips_taken(() => expect client.post("/listings", body).status() == 201),
+    trips_taken(() => _ = more_buyers(client, id, price)),
+    trips_taken(() => revise(client, id, body)),
+    trips_taken(() => _ = more_buyers(client, id, 1)),
+    trips_taken(() => revise(client, id, `{"price":320000}`)),
+  ]
+}
+
+test "no reply takes more trips or fewer when a budget moves within its band" (
+  budget: Budget,
+  status: Status,
+  has_rooms: Bool,
+) {
+  set_time_limit(2m)
+  with_one_connection(() => {
+    (ann, al) = (buyer("ann"), agent("al"))
+    (low, bedrooms) = (budget.band * 5000, if has_rooms { 3 } else { 2 })
+    price = low + max(budget.offset, budget.other_offset)
+    id = search_up_to(ann, price)
+
+    for _ in 0..2 { _ = trips_to_probe(al, price, :for_sale, 3) }  // to warm up
+
+    trips = [budget.offset, budget.other_offset].map(offset => {
+      expect ann.patch("/searches/{id}", "\{\"max_price\":{low + offset}}").status() == 200
+      trips_to_probe(al, price, status, bedrooms)
+    })
+
+    expect trips[0] == trips[1]
   })
 }
