@@ -8,8 +8,6 @@ import ./area
 import ./matching { Criteria, Home, Movement, SavedSearch, Tally }
 import ./price_cut { Cut }
 
-data NewEntry is Row { buyer_id: Int, change_id: Int, movement: Movement }
-
 // Adds an entry to the inbox of each buyer whose results the listing has entered or left. It's in
 // the listing's own transaction, so either both are saved or neither is.
 pub fn announce(edit tx: Tx, turn: Turn, listing_id: Int, before: Home?, after: Home) {
@@ -38,9 +36,13 @@ pub fn announce(edit tx: Tx, turn: Turn, listing_id: Int, before: Home?, after: 
   deliver(edit tx, turn, change_id, news)
 }
 
+// The statement is sent even if there's no news, so that the agent can't time whether it was.
 fn deliver(edit tx: Tx, turn: Turn, change_id: Int, news: Map<Int, Movement>) {
-  entries = news.map((buyer_id, movement) => NewEntry { buyer_id, change_id, movement })
-  _ = tx.insert_all(access.all_inboxes(turn), entries)
+  tx.execute("""
+    insert into {access.all_inboxes(turn)} (buyer_id, change_id, movement)
+    select buyer_id, {change_id}, movement
+    from unnest({news.keys()}::bigint[], {news.values()}::text[]) news (buyer_id, movement)
+    """)
 }
 
 pub fn count_buyers_gained(edit tx: Tx, cut: Cut) -> Int {
@@ -110,7 +112,7 @@ pub spec fn database_has(table: [SavedSearch]) -> Bool {
   } and every read_searches(_, ids) returned rows { are_rows_with_ids(rows, table, ids) }
 }
 
-// What `might_fit` asks in SQL.
+// The least that `might_fit` has to find.
 spec fn passes_lookup(home: Home, wanted: Criteria) -> Bool {
   area.lookup_box(wanted.area.value).has(home.location.degrees()) and wanted.max_price >= home.price
 }
@@ -144,8 +146,10 @@ fn read_searches(edit tx: Tx, ids: [Int]) -> List<SavedSearch> {
   tx.all<SavedSearch>("select * from {access.all_searches()} where id = any({ids})")
 }
 
-// This only narrows the field, by an index. `matching.fits` decides.
+// This only narrows the field, by an index. `matching.fits` decides. It takes in every budget in
+// the price's band, or the time to read what it finds would show which side of the price a budget
+// is on.
 fn might_fit(home: Home) -> sql.Fragment<SavedSearch> {
-  at = home.location.degrees()
-  "bounds && box(point({at.lng}, {at.lat})) and max_price >= {home.price}"
+  (at, least_budget) = (home.location.degrees(), price_cut.band_start(home.price))
+  "bounds && box(point({at.lng}, {at.lat})) and max_price >= {least_budget}"
 }

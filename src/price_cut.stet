@@ -5,6 +5,8 @@ import ./matching { Home, Price, SavedSearch }
 
 const price_step = 5000
 
+pub fn band_start(price: Price) -> Int { price - price % price_step }
+
 // Its fields can only be set here, so no count is made for prices that weren't rounded.
 pub type Cut { pub readonly before: Home, pub readonly after: Home }
   claim @before.price % price_step == 0 and @after.price % price_step == 0
