@@ -1,5 +1,5 @@
 import tasks
-import server/scenarios { anonymous, set_peer, wait }
+import server/scenarios { TestClient, anonymous, served_routes, set_peer, wait }
 import server/test_db
 import ./helpers { admin, with_server, with_token }
 
@@ -48,5 +48,51 @@ test "a revision that's waiting for its turn isn't saved once its token has ende
     )
 
     expect rows_of("listing") == listings_then
+  })
+}
+
+// A request that saves something, and the account that may send it.
+data Write { account: Int, method: Text, route: Text, body: Text = "\{}" }
+
+fn all_writes() -> List<Write> {
+  (listing, search) = (helpers.listing_body(admin(), 1), helpers.search_body(admin(), 1))
+  [
+    Write { account: 2, method: "POST", route: "/searches", body: search },
+    Write { account: 2, method: "PATCH", route: "/searches/:id", body: search },
+    Write { account: 2, method: "DELETE", route: "/searches/:id" },
+    Write { account: 2, method: "DELETE", route: "/inbox" },
+    Write { account: 3, method: "POST", route: "/listings", body: listing },
+    Write { account: 3, method: "PATCH", route: "/listings/:id", body: listing },
+    Write { account: 4, method: "POST", route: "/accounts", body: `{"name":"x","role":"admin"}` },
+    Write { account: 4, method: "POST", route: "/accounts/:id/token" },
+  ]
+}
+
+fn Write.send(self, client: TestClient) -> Int {
+  client.call(@method, "{@route.replace(":id", "1")}?through=1", @body).status()
+}
+
+test "no route saves anything for a token that ends while its request is on the way" {
+  with_server(() => {
+    writing_routes = served_routes().filter(((method, _)) => method != "GET")
+    expect all_writes().map(write => (write.method, write.route)).sorted()
+      == writing_routes.sorted()
+
+    clients = ["buyer", "agent", "admin"].map(role => helpers.add_account(role, role))
+    _ = (helpers.search_up_to(clients[0], 400_000), helpers.list_home(clients[1], 400_000))
+
+    // The server looks at the token before the body has come.
+    write = all_writes()[each(0..all_writes().size)]
+    (status, (token, rows_then)) = tasks.all(
+      () => write.send(clients[write.account - 2].with_slow_body(200ms)),
+      () => {
+        wait(100ms)
+        reply = admin().post("/accounts/{write.account}/token", "")
+        (reply.text_at("token"), test_db.read_rows())
+      },
+    )
+
+    expect status == 401 and test_db.read_rows() == rows_then
+    expect write.send(with_token("rightful", token)) < 300
   })
 }
