@@ -23,26 +23,47 @@ pub Role is Row
 // The first migration adds this account.
 const admin_id: Str = "1"
 
+// Who signed in, and with which stored token. ADMIN_TOKEN isn't one of those.
+pub type Identity { account: Text, token_hash: [u8; 32]? }
+
 data TokenOwner is Row { id: Int, role: Role }
 
 // The first admin's token is a setting. Every other is stored, as its hash.
-pub fn sign_in(request: http.SignInRequest, admin_token: keys.Key) -> auth.SignIn<Text> {
+pub fn sign_in(request: http.SignInRequest, admin_token: keys.Key) -> auth.SignIn<Identity> {
   proof = auth.verify_key("ADMIN_TOKEN", request.bearer(), admin_token) catch e {
     return auth.key_unavailable(e)
   }
 
   if proof is not none {
-    return auth.by_proof_lookup(proof, _ => :found(copy admin_id, Int(Role.admin)))
+    return auth.by_proof_lookup_with_id(
+      proof,
+      _ => :found(Identity { account: admin_id, token_hash: none }, Int(Role.admin)),
+      identity => identity.account,
+    )
   }
 
-  auth.by_hash(request.bearer(), hash => {
-    owner = Accounts.whole().find_by_token<TokenOwner>("token_hash", hash) else return :unknown
-    :found("{owner.id}", Int(owner.role))
-  })
+  auth.by_hash_with_id(
+    request.bearer(),
+    hash => {
+      owner = Accounts.whole().find_by_token<TokenOwner>("token_hash", hash) else return :unknown
+      :found(Identity { account: "{owner.id}", token_hash: hash }, Int(owner.role))
+    },
+    identity => identity.account,
+  )
+}
+
+// A token may be replaced after its request has signed in. This fails if it has been, and otherwise
+// makes a replacement wait for the transaction. No table is given out for writing without it.
+fn hold_token(edit tx: Tx, identity: Identity) {
+  hash = identity.token_hash else return
+  accounts = Accounts.whole().shared()
+  if tx.one<Int>("select id from {accounts} where token_hash = {hash} for share") is none {
+    fail error.new(401, code: "token_replaced")
+  }
 }
 
 // Roles aren't ranks: an admin is neither a buyer nor an agent.
-fn owner_in_role(caller: SignedIn<Text>, role: Role) -> auth.Owner {
+fn owner_in_role(caller: SignedIn<Identity>, role: Role) -> auth.Owner {
   if caller.role != Int(role) { fail error.forbidden() }
   caller.owner()
 }
@@ -50,27 +71,27 @@ fn owner_in_role(caller: SignedIn<Text>, role: Role) -> auth.Owner {
 // Writers take turns, so one runaway client could otherwise keep all the others waiting.
 const requests = rate.Rate { name: "requests", n: 50, per: 1s, burst: 1000 }
 
-pub check Agent { owner: auth.Owner }
+pub check Agent { pub readonly identity: Identity, owner: auth.Owner }
 
-pub Agent is verbs.Caller<Text> {
+pub Agent is verbs.Caller<Identity> {
   checks = ["agent"]
 
-  fn enter(by: SignedIn<Text>, _request: http.Request) { rate.enforce(requests, by.id) }
+  fn enter(by: SignedIn<Identity>, _request: http.Request) { rate.enforce(requests, by.id.account) }
 
-  fn admit(take by: SignedIn<Text>, _given: (), edit _tx: verbs.NoDatabase) -> Agent {
-    Agent { owner: owner_in_role(by, :agent) }
+  fn admit(take by: SignedIn<Identity>, _given: (), edit _tx: verbs.NoDatabase) -> Agent {
+    Agent { identity: by.id, owner: owner_in_role(by, :agent) }
   }
 }
 
-pub check Buyer { owner: auth.Owner }
+pub check Buyer { pub readonly identity: Identity, owner: auth.Owner }
 
-pub Buyer is verbs.Caller<Text> {
+pub Buyer is verbs.Caller<Identity> {
   checks = ["buyer"]
 
-  fn enter(by: SignedIn<Text>, _request: http.Request) { rate.enforce(requests, by.id) }
+  fn enter(by: SignedIn<Identity>, _request: http.Request) { rate.enforce(requests, by.id.account) }
 
-  fn admit(take by: SignedIn<Text>, _given: (), edit _tx: verbs.NoDatabase) -> Buyer {
-    Buyer { owner: owner_in_role(by, :buyer) }
+  fn admit(take by: SignedIn<Identity>, _given: (), edit _tx: verbs.NoDatabase) -> Buyer {
+    Buyer { identity: by.id, owner: owner_in_role(by, :buyer) }
   }
 }
 
@@ -82,8 +103,11 @@ pub Buyer is verbs.Caller<Text> {
 pub check Turn {}
 
 // Waits for the turn, which lasts until the transaction ends.
-pub fn take_turn(edit tx: Tx) -> Turn {
+pub fn take_turn(edit tx: Tx, identity: Identity) -> Turn {
   _ = tx.one<Text>("select pg_advisory_xact_lock(hashtext('listings and searches'))::text")
+
+  // This comes after the wait, or replacing a token would wait for all that's queued under it.
+  hold_token(edit tx, identity)
   Turn {}
 }
 
@@ -96,7 +120,11 @@ Accounts is tables.OfMember {
   member_column = "id"
 }
 
-pub fn all_accounts(admin: Staff<Text>) -> sql.Writable<Accounts, sql.Everyone> {
+pub fn accounts_to_change(
+  edit tx: Tx,
+  admin: Staff<Identity>,
+) -> sql.Writable<Accounts, sql.Everyone> {
+  hold_token(edit tx, admin.id)
   Accounts.whole().for_staff(admin)
 }
 
@@ -165,7 +193,12 @@ InboxEntries is tables.OfMember {
 pub fn changes() -> sql.Rows<Changes> { Changes.rows().read_only() }
 pub fn changes_to_add(_turn: Turn) -> sql.Writable<Changes, sql.Everyone> { Changes.rows() }
 
-pub fn own_inbox(buyer: Buyer) -> sql.Writable<InboxEntries> { InboxEntries.writable(buyer.owner) }
+pub fn own_inbox(buyer: Buyer) -> sql.Rows<InboxEntries> { InboxEntries.readable(buyer.owner) }
+
+pub fn inbox_to_clear(edit tx: Tx, buyer: Buyer) -> sql.Writable<InboxEntries> {
+  hold_token(edit tx, buyer.identity)
+  InboxEntries.writable(buyer.owner)
+}
 
 // Every buyer's. package.stet lets only audience.stet call this.
 pub fn all_inboxes(_turn: Turn) -> sql.Writable<InboxEntries, sql.Everyone> {

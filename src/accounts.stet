@@ -6,9 +6,9 @@ import server/db { Tx }
 import server/http { Created, Staff }
 import server/row
 import server/verbs { Verbs }
-import ./access { Role }
+import ./access { Identity, Role }
 
-pub fn add_routes(edit router: http.Router<Text>) {
+pub fn add_routes(edit router: http.Router<Identity>) {
   router.change("POST /accounts", add_account)
 
   // A token is never stored, so a retry can't be sent the same one. It gets a new one.
@@ -20,18 +20,17 @@ type Name = Text where 1 <= it.char_count() <= 100
 data NewAccount is Json { name: Name, role: Role }
 data Added is Json, Row { id: Int }
 
-fn add_account(admin: Staff<Text>, edit tx: Tx, new: NewAccount) -> Created<Added> {
+fn add_account(admin: Staff<Identity>, edit tx: Tx, new: NewAccount) -> Created<Added> {
+  accounts = access.accounts_to_change(edit tx, admin)
   Created(row.required(tx.execute_one<Added>("""
-    insert into {access.all_accounts(admin)} (name, role) values ({new.name}, {new.role})
-    returning *
+    insert into {accounts} (name, role) values ({new.name}, {new.role}) returning *
     """)))
 }
 
 // The account's last token stops working.
-fn replace_token(admin: Staff<Text>, edit tx: Tx, id: Int) -> http.Response {
+fn replace_token(admin: Staff<Identity>, edit tx: Tx, id: Int) -> http.Response {
+  accounts = access.accounts_to_change(edit tx, admin)
   token = auth.new_token()
-  tx.must_change(
-    "update {access.all_accounts(admin)} set token_hash = {token.hash} where id = {id}"
-  )
+  tx.must_change("update {accounts} set token_hash = {token.hash} where id = {id}")
   http.json_with_token(201, "token", token)
 }

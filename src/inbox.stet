@@ -4,10 +4,10 @@ import sql { Row }
 import server/db { Tx }
 import server/http
 import server/verbs { Verbs }
-import ./access { Buyer }
+import ./access { Buyer, Identity }
 import ./matching { Home, Movement }
 
-pub fn add_routes(edit router: http.Router<Text>) {
+pub fn add_routes(edit router: http.Router<Identity>) {
   router.read("GET /inbox", collect)
   router.change("DELETE /inbox", clear)
 }
@@ -39,5 +39,6 @@ data Collected is http.Query { through: Int }
 
 // The buyer names the last entry that they have, so one that has come since isn't lost.
 fn clear(buyer: Buyer, edit tx: Tx, collected: Collected) {
-  tx.execute("delete from {access.own_inbox(buyer)} where change_id <= {collected.through}")
+  inbox = access.inbox_to_clear(edit tx, buyer)
+  tx.execute("delete from {inbox} where change_id <= {collected.through}")
 }

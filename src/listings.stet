@@ -5,13 +5,13 @@ import server/http { Created }
 import server/owned
 import server/row_ids { Id }
 import server/verbs { Verbs }
-import ./access { Agent, Listings }
+import ./access { Agent, Identity, Listings }
 import ./audience
 import ./matching { Home, Price, SavedSearch }
 import ./price_cut { Cut, Reach }
 import ./publishing { Listing }
 
-pub fn add_routes(edit router: http.Router<Text>) {
+pub fn add_routes(edit router: http.Router<Identity>) {
   router.read("GET /listings", list_listings)
   router.read("GET /listings/:id", show_listing)
   router.change("POST /listings", add_listing)

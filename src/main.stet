@@ -10,7 +10,7 @@ import system
 import server/config
 import server/db { Db }
 import server/http
-import ./access { Role }
+import ./access { Identity, Role }
 import ./accounts
 import ./audience
 import ./database
@@ -27,7 +27,7 @@ claim never uses audience.announce except [publishing.add, publishing.revise]
 // That reply is proved to hide budgets, so no other may be made from a count.
 claim never uses audience.count_buyers_gained except [listings.show_reach]
 
-fn add_routes(edit router: http.Router<Text>) {
+fn add_routes(edit router: http.Router<Identity>) {
   accounts.add_routes(edit router)
   listings.add_routes(edit router)
   searches.add_routes(edit router)

@@ -21,7 +21,7 @@ pub fn add(edit tx: Tx, agent: Agent, home: Home) -> Listing {
     }
   }
 
-  turn = access.take_turn(edit tx)
+  turn = access.take_turn(edit tx, agent.identity)
   at = home.location.degrees()
   listing = row.required(tx.execute_one<Listing>("""
     insert into {access.listings_to_change(agent, turn)}
@@ -54,7 +54,7 @@ pub fn revise(
     }
   }
 
-  turn = access.take_turn(edit tx)
+  turn = access.take_turn(edit tx, agent.identity)
   before = find_to_change(edit tx, agent, turn, id)
   after = Listing { id, home: Flat(revised(before.home.value)) }
   tx.save(access.listings_to_change(agent, turn), before, after)

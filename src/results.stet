@@ -4,11 +4,11 @@ import sql
 import server/db { Page, Tx }
 import server/http
 import server/verbs { Verbs }
-import ./access { Buyer, Searches }
+import ./access { Buyer, Identity, Searches }
 import ./matching { Criteria }
 import ./publishing { Listing }
 
-pub fn add_routes(edit router: http.Router<Text>) {
+pub fn add_routes(edit router: http.Router<Identity>) {
   // With a time limit of their own, several long pages can be read at once.
   router.with(http.Options { time_limit: 30s }, slow => slow.query("GET /results", list_results))
 }

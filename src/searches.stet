@@ -9,11 +9,11 @@ import server/owned
 import server/row
 import server/row_ids { Id }
 import server/verbs { Verbs }
-import ./access { Buyer, Searches }
+import ./access { Buyer, Identity, Searches }
 import ./area
 import ./matching { Criteria }
 
-pub fn add_routes(edit router: http.Router<Text>) {
+pub fn add_routes(edit router: http.Router<Identity>) {
   router.read("GET /searches", list_searches)
   router.read("GET /searches/:id", show_search)
   router.change("POST /searches", save_search)
@@ -38,7 +38,7 @@ fn show_search(buyer: Buyer, id: Id<Searches>) -> Search {
 }
 
 fn save_search(buyer: Buyer, edit tx: Tx, terms: Terms) -> Created<Search> {
-  searches = access.searches_to_change(buyer, access.take_turn(edit tx))
+  searches = access.searches_to_change(buyer, access.take_turn(edit tx, buyer.identity))
   if row.required(tx.one<Int>("select count(*) from {searches}")) >= max_searches_per_buyer {
     fail error.conflict(
       "A buyer may keep {max_searches_per_buyer} searches. Delete one first.",
@@ -56,7 +56,7 @@ fn save_search(buyer: Buyer, edit tx: Tx, terms: Terms) -> Created<Search> {
 }
 
 fn change_search(buyer: Buyer, edit tx: Tx, id: Id<Searches>, patch: http.Patch<Terms>) -> Search {
-  searches = access.searches_to_change(buyer, access.take_turn(edit tx))
+  searches = access.searches_to_change(buyer, access.take_turn(edit tx, buyer.identity))
   before = error.found(tx.find<Search>(searches, id))
   terms = patch.applied_to(before.terms.value)
   after = Search { id, terms: Flat(terms) }
@@ -66,7 +66,7 @@ fn change_search(buyer: Buyer, edit tx: Tx, id: Id<Searches>, patch: http.Patch<
 }
 
 fn delete_search(buyer: Buyer, edit tx: Tx, id: Id<Searches>) {
-  searches = access.searches_to_change(buyer, access.take_turn(edit tx))
+  searches = access.searches_to_change(buyer, access.take_turn(edit tx, buyer.identity))
   tx.must_change("delete from {searches} where id = {id}")
 }
 
