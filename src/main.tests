@@ -1,7 +1,7 @@
 // The rules that span routes: races, failures and who may see what.
 import tasks
 import server/access_test { Customer }
-import server/scenarios { TestClient }
+import server/scenarios { TestClient, set_peer, wait }
 import server/test_db
 import ./helpers {
   admin, agent, buyer, inbox_of, list_home, listing_body, results_of, revise, search_body,
@@ -111,5 +111,23 @@ test "one account's flood is refused, and others are still served" {
     statuses = tasks.map_index(1500, _ => ann.get("/inbox").status())
     expect statuses.count(status => status == 200) >= 1000 and statuses.has(429)
     expect bo.get("/inbox").status() == 200
+  })
+}
+
+test "an agent's batch of listings doesn't keep another agent waiting for all of it" {
+  with_server(() => {
+    (al, bea) = (agent("al"), agent("bea"))
+
+    // Over a slow link, all of Al's are waiting by the time that Bea's comes.
+    set_peer("sql", :slow(100ms))
+    (_, beas_id) = tasks.all(
+      () => tasks.map_index(12, _ => list_home(al, 400_000)),
+      () => {
+        wait(1s)
+        list_home(bea, 400_000)
+      },
+    )
+
+    expect beas_id <= 5
   })
 }
