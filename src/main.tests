@@ -131,3 +131,56 @@ test "an agent's batch of listings doesn't keep another agent waiting for all of
     expect beas_id <= 5
   })
 }
+
+// The requests that take a turn.
+type Writing = listing | revising | saving | changing | deleting
+type FloodSize = Int where 1 <= it <= 25
+
+// Gives a new account a row for each of `count` requests, and returns them with their ids.
+fn Writing.prepare(self, name: Str, count: Int) -> (TestClient, List<Int>) {
+  if self is :listing | :revising {
+    client = agent(name)
+    return (client, tasks.map_index(count, _ => list_home(client, 400_000)))
+  }
+
+  client = buyer(name)
+  (client, tasks.map_index(count, _ => search_up_to(client, 400_000)))
+}
+
+// Returns when the reply came.
+fn Writing.send(self, client: TestClient, id: Int) -> MonotonicTime {
+  reply = match self {
+    :listing => client.post("/listings", listing_body(client, 1))
+    :revising => client.patch("/listings/{id}", `{"price":1}`)
+    :saving => client.post("/searches", search_body(client, 1))
+    :changing => client.patch("/searches/{id}", `{"max_price":1}`)
+    :deleting => client.delete("/searches/{id}")
+  }
+
+  expect reply.status() < 300
+  Clock.monotonic()
+}
+
+test "however many writes one account has waiting, few go ahead of another's" (
+  flood: Writing,
+  size: FloodSize,
+  other: Writing,
+) {
+  set_time_limit(5m)
+  with_server(() => {
+    (flooder, ids) = flood.prepare("flooder", size)
+    (client, own_ids) = other.prepare("other", 1)
+    set_peer("sql", :slow(50ms))
+    (flood_replies, (sent, answered)) = tasks.all(
+      () => tasks.map(ids, id => flood.send(flooder, id)),
+      () => {
+        wait(500ms)
+        (Clock.monotonic(), other.send(client, own_ids[0]))
+      },
+    )
+
+    // This also counts those that finish while the other signs in and gets a connection. One
+    // account's writes can hold 14 connections.
+    expect flood_replies.count(at => sent < at < answered) <= 8
+  })
+}
