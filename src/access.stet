@@ -68,7 +68,7 @@ fn owner_in_role(caller: SignedIn<Identity>, role: Role) -> auth.Owner {
   caller.owner()
 }
 
-// Writers take turns, so one runaway client could otherwise keep all the others waiting.
+// This bounds how much work one runaway client can ask for.
 const requests = rate.Rate { name: "requests", n: 50, per: 1s, burst: 1000 }
 
 pub check Agent { pub readonly identity: Identity, owner: auth.Owner }
@@ -104,7 +104,9 @@ pub check Turn {}
 
 // Waits for the turn, which lasts until the transaction ends.
 pub fn take_turn(edit tx: Tx, identity: Identity) -> Turn {
-  _ = tx.one<Text>("select pg_advisory_xact_lock(hashtext('listings and searches'))::text")
+  // An account's own writes queue first, so each account has one place in the queue for the turn.
+  tx.execute("select pg_advisory_xact_lock(hashtext('account'), hashtext({identity.account}))")
+  tx.execute("select pg_advisory_xact_lock(hashtext('listings and searches'))")
 
   // This comes after the wait, or replacing a token would wait for all that's queued under it.
   hold_token(edit tx, identity)
