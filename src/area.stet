@@ -144,6 +144,7 @@ fn millionths(degrees: F64) -> Int? { (degrees * F64(per_degree)).round().to_int
 pub proof fn a_point_survives_floats(point: Point) {
   claim millionths(point.degrees().lat) == point.lat
   claim millionths(point.degrees().lng) == point.lng
+  claim Point.from_stand_in(point.stand_in()) == point
 }
 
 // The database looks an area up by this, and compares it with a home's `degrees`.
