@@ -2,7 +2,8 @@
 """Two copies of the server reprice the same listings at once, while buyers follow their inboxes.
 
 Each buyer rebuilds their results from the inbox alone. A lost, repeated or reordered entry shows as
-a home that enters twice, leaves without having entered, or is wrong at the end.
+a home that enters twice, leaves without having entered, or is wrong at the end. There are several
+agents, since one account's writes would wait for each other even without the turn.
 """
 import random
 import time
@@ -14,11 +15,11 @@ AREA = [{"lat": 0, "lng": 0}, {"lat": 0, "lng": 2}, {"lat": 2, "lng": 0}]
 HOME = {"address": "x", "price": 9, "bedrooms": 1, "bathrooms": 1, "location": {"lat": 1, "lng": 1}}
 
 
-def reprice(agent, ids, seed):
+def reprice(listings, seed):
     rng = random.Random(seed)
     for _ in range(60):
-        patch = {"price": rng.randint(1, 5)}
-        call(agent, "PATCH", f"/listings/{rng.choice(ids)}", patch, PORT + seed % 2)
+        agent, listing = rng.choice(listings)
+        call(agent, "PATCH", f"/listings/{listing}", {"price": rng.randint(1, 5)}, PORT + seed % 2)
 
 
 def follow(buyer, writers):
@@ -41,12 +42,12 @@ def follow(buyer, writers):
 
 
 with running(PORT), running(PORT + 1), ThreadPoolExecutor(12) as pool:
-    agent, buyers = account("agent"), [account("buyer") for _ in range(3)]
+    agents, buyers = [account("agent") for _ in range(5)], [account("buyer") for _ in range(3)]
     for budget, buyer in enumerate(buyers, start=2):
         for max_price in (1, budget):
             call(buyer, "POST", "/searches", {"name": "x", "max_price": max_price, "area": AREA})
-    ids = [call(agent, "POST", "/listings", HOME)["id"] for _ in range(5)]
+    listings = [(agent, call(agent, "POST", "/listings", HOME)["id"]) for agent in agents]
 
-    writers = [pool.submit(reprice, agent, ids, seed) for seed in range(8)]
+    writers = [pool.submit(reprice, listings, seed) for seed in range(8)]
     for task in writers + [pool.submit(follow, buyer, writers) for buyer in buyers]:
         task.result()
