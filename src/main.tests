@@ -29,6 +29,28 @@ test "a buyer who saves a search while a home is being listed doesn't miss it" {
   })
 }
 
+test "whenever a search is saved during a listing's trips to the database, the home isn't missed" {
+  with_server(() => {
+    (ann, bo, al) = (buyer("ann"), buyer("bo"), agent("al"))
+    set_peer("sql", :slow(100ms))
+    _ = tasks.map_index(3, _ => search_up_to(bo, 400_000))  // Now neither has to open a connection.
+    delay = 100ms * each(0..24)
+    (_, was_listed) = tasks.all(
+      () => {
+        wait(1200ms)
+        list_home(al, 400_000)
+      },
+      () => {
+        wait(delay)
+        _ = search_up_to(ann, 400_000)
+        test_db.read_rows().any(row => row.table == "listing")  // This read takes no time.
+      },
+    )
+
+    expect was_listed or inbox_of(ann) == ["entered 1"]
+  })
+}
+
 test "the same cut, sent three times at once, makes one entry" {
   with_server(() => {
     (ann, al) = (buyer("ann"), agent("al"))
