@@ -9,6 +9,16 @@
   buyer's band, which is the budget itself if that's a multiple of 5,000. By editing a listing they
   can probe that unnamed buyer's area, rooms and features too. Wider bands, or withholding small
   counts, would hide more and miscount more. Which matters most?
+- **Must the time that an edit takes hide budgets completely?** An edit makes the same trips to the
+  database wherever a budget is in its band, but saving an inbox entry takes about 0.06 ms. An agent
+  who times very many edits might find a lone buyer's exact budget from that, though the buyer would
+  get an entry for many of them. Hiding it would take padding every edit to a fixed time, or filling
+  inboxes after the reply, so that they lag. Is either worth it?
+- **How much may one account cost?** There's only the rate limit. Every edit is kept for good, even one
+  that changes nothing, so an agent can add 4 million rows a day, and entries stay until they're
+  cleared. A buyer who floods `/results` with 50 intricate areas slows others' requests, mostly by
+  under a second, but by 4 s at first. Quotas or an expiry would stop that, and would also refuse some
+  honest users.
 - **Is a match a buyer's, or a search's?** It's taken to be the buyer's. A home that leaves one of
   their searches and enters another, or starts to fit a second one, was in their results and still
   is, so it makes no entry.
@@ -27,15 +37,21 @@
    an agent's replies, my searches affect only the counts for price cuts, and those are the same
    wherever my budget is in its band of 5,000, such as 300,000 to 304,999. The band isn't hidden: if
    I'm the only buyer who covers a home, about ten questions find it, though not whose it is.
+   Nor is a reply's time wholly hidden (see above).
 6. The count that I get for a price cut is the number of buyers who'd be told of a cut between the
    two prices in the reply, which are mine rounded up to multiples of 5,000. Each counts once, and
    asking changes nothing. If either price was rounded, my real cut may reach more or fewer, but
    only by buyers with a budget that the rounding passed over. So 305,000 to 301,000 counts 0.
 7. Nobody else can change my listings.
+8. Once the admin is told that my token is replaced, nothing more is saved under the old one. A write
+   that was on its way gets 401, though a read that was may still be answered.
+9. However many writes another account has waiting, only a few go ahead of mine.
 
 ## Other rules
 - An account has one role. An admin can't use the buyers' or the agents' routes, but can issue a token
   for any account.
+- ADMIN_TOKEN signs in as account 1, and only changing the setting ends it. A token that's issued for
+  account 1 is separate, and only issuing another ends that.
 - Someone else's search or listing gets 404, and a route for another role gets 403.
 - A price is a whole number from 1 to 10^12, in one currency. A price that equals the limit fits.
 - A search's room counts are minimums. Rooms are whole numbers up to 1,000, so there are no half baths.
@@ -48,7 +64,8 @@
 - A listing is never deleted. Marking it `withdrawn` or `sold` takes it out of everyone's results, and
   it can be put back.
 - An entry shows the listing as that change left it, even if it says `left`. It stays until the buyer
-  clears it, even if they delete the search. Entries' numbers rise, with gaps.
+  clears it, even if they delete the search. Entries' numbers rise, with gaps, and their times are in
+  the same order.
 - A home that was in a buyer's results when they saved the search can leave with no entry for entering.
 - Asking about a price above the listing's gets 400. A cut to a home that's off the market reaches 0.
 - A page of results ends early once it has read 10,000 nearby homes. It may then be short or empty,

@@ -53,8 +53,8 @@ say where it listens, and HOSTS lists the names that it answers to.
 | Anyone | `GET /healthz` | Whether the server is up |
 
 A list has up to 100 `items`, or `?limit=`. While it has a `next`, pass that as `?after=` for more. A
-PATCH changes only the fields that it sends. A write that's retried with the same `Idempotency-Key`
-header is done once, except that asking for a token always makes a new one.
+PATCH changes only the fields that it sends. A write that's retried within a day with the same
+`Idempotency-Key` header is done once, except that asking for a token always makes a new one.
 
 ## What's proved
 
@@ -79,8 +79,8 @@ header is done once, except that asking for a token always makes a new one.
 **Announcing** (src/publishing.stet, src/audience.stet, src/main.stet)
 
 - Only two functions can call `access.listings_to_change`, which is how a statement gets to write
-  listings. If either succeeds, it has announced one change: the new home that it was given, or the
-  one that it read and its revision.
+  listings. If either succeeds, it has announced one change: the new home that it was given, or from the
+  one that it read to the one that it returns. That a revision is the one asked for is only tested.
 - The news that's handed on to be saved is what testing every saved search would give, although only
   some are looked up, and those in batches. Saving it as entries is only tested.
 
@@ -90,9 +90,10 @@ header is done once, except that asking for a token always makes a new one.
   told of a cut between those two. No other handler can call the function that counts.
 - A buyer is only counted wrongly for the real cut if they have a budget that the rounding passed
   over. So the count is exact if neither price was rounded.
-- The reply is the same wherever each budget is in its band of 5,000. The request is only refused
-  if the listing can't be found, the price is a rise, or reading the searches fails. The band itself
-  isn't hidden (NOTES.md, rule 5), and nor is how long a reply takes.
+- The reply is the same wherever each budget is in its band of 5,000. Once the agent is let in with a
+  valid price, the request is only refused if the listing can't be found, the price is a rise, or
+  reading the searches fails. The band itself isn't hidden (NOTES.md, rule 5), and no proof covers
+  how long a reply takes.
 
 A proof can't see what SQL does. So the claims about the news and the count assume that the lookup
 finds each search whose box and budget cover the home, that reading by id returns those rows, and
@@ -118,6 +119,9 @@ refuses to commit any of these:
   between two real copies.
 - That each person reaches only their own data, and that an agent's other replies show nothing of a
   buyer.
+- That an agent's requests make the same trips to the database wherever a budget is in its band.
+- That no route saves anything for a token that has been replaced, even if the request was on its way.
+- That few of one account's waiting writes go ahead of another's.
 - That an outline with too few corners, or too many, or an edge that's too long, is refused.
 
 ## Size
@@ -126,3 +130,7 @@ Measured by hand on four cores, with 200,000 searches and 300,000 listings: a ch
 searches cover takes 7 ms, and one that enters 100,000 buyers' results takes 2 s. Changes to listings
 and searches take turns, so that made about 120 a second, and more copies don't raise it. The server
 peaked at 180 MB. Adding the database's checks to that many rows took 4 s, once, at startup.
+
+A change that enters a million buyers' results takes 21 s. A request has 30 s, so a home that many
+more than that want can't be listed or marked sold. Keep Postgres's statistics fresh after a bulk
+load: with stale ones, a page of results took 8 s, and with fresh ones at most 0.3 s.

@@ -180,7 +180,7 @@ pub fn all_searches() -> sql.Rows<Searches> { Searches.whole().shared().read_onl
 
 // ## Inboxes
 
-// The changes that some buyer was told of. Their entries share one copy of the listing.
+// Every change to a listing, whether or not anyone was told. Its entries share this one copy.
 pub type Changes {}
 
 Changes is tables.Shared { name = "change" }
