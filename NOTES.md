@@ -45,7 +45,9 @@
 7. Nobody else can change my listings.
 8. Once the admin is told that my token is replaced, nothing more is saved under the old one. A write
    that was on its way gets 401, though a read that was may still be answered.
-9. However many writes another account has waiting, only a few go ahead of mine.
+9. However many writes another account has sent, it has one place in the queue for the turn. Its
+   waiting writes still hold database connections, so while I wait for one of those, a few more may
+   go ahead of mine: usually under 5, and up to 11 when measured.
 
 ## Other rules
 - An account has one role. An admin can't use the buyers' or the agents' routes, but can issue a token

@@ -121,7 +121,8 @@ refuses to commit any of these:
   buyer.
 - That an agent's requests make the same trips to the database wherever a budget is in its band.
 - That no route saves anything for a token that has been replaced, even if the request was on its way.
-- That few of one account's waiting writes go ahead of another's.
+- That few of one account's waiting writes go ahead of another's. For floods that use every
+  connection, that's tested on one core.
 - That an outline with too few corners, or too many, or an edge that's too long, is refused.
 
 ## Size

@@ -17,17 +17,15 @@ pub fn with_rows(inserts: [Sql], scene: fn()) {
   test_db.run(main.main, database.Migrations.steps, settings: [token], inserts: inserts, scene)
 }
 
+pub fn with_settings(settings: [Str], scene: fn()) {
+  token = "ADMIN_TOKEN={admin_token}"
+  all_settings: List<Str> = [token[..]] + settings
+  test_db.run(main.main, database.Migrations.steps, settings: all_settings, scene)
+}
+
 // A statement costs extra trips to the database the first two times on each core and connection.
 // With one of each, a scene can get those out of the way.
-pub fn with_one_connection(scene: fn()) {
-  token = "ADMIN_TOKEN={admin_token}"
-  test_db.run(
-    main.main,
-    database.Migrations.steps,
-    settings: [token, "SQL_POOL=1", "STET_CORES=1"],
-    scene,
-  )
-}
+pub fn with_one_connection(scene: fn()) { with_settings(["SQL_POOL=1", "STET_CORES=1"], scene) }
 
 pub fn with_token(name: Str, token: Str) -> TestClient {
   as_user(name).with_header("authorization", "Bearer {token}")

@@ -189,7 +189,9 @@ test "however many writes one account has waiting, few go ahead of another's" (
   other: Writing,
 ) {
   set_time_limit(5m)
-  with_server(() => {
+
+  // With several cores, the wait for a connection adds a number that varies (NOTES.md, rule 9).
+  helpers.with_settings(["STET_CORES=1"], () => {
     (flooder, ids) = flood.prepare("flooder", size)
     (client, own_ids) = other.prepare("other", 1)
     set_peer("sql", :slow(50ms))
@@ -201,8 +203,7 @@ test "however many writes one account has waiting, few go ahead of another's" (
       },
     )
 
-    // This also counts those that finish while the other signs in and gets a connection. One
-    // account's writes can hold 14 connections.
-    expect flood_replies.count(at => sent < at < answered) <= 8
+    // This also counts those that finish while the other signs in and gets a connection.
+    expect flood_replies.count(at => sent < at < answered) <= 5
   })
 }
