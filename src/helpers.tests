@@ -17,15 +17,34 @@ pub fn with_rows(inserts: [Sql], scene: fn()) {
   test_db.run(main.main, database.Migrations.steps, settings: [token], inserts: inserts, scene)
 }
 
-pub fn with_settings(settings: [Str], scene: fn()) {
+pub fn with_settings(settings: [Str], inserts: [Sql] = [], scene: fn()) {
   token = "ADMIN_TOKEN={admin_token}"
   all_settings: List<Str> = [token[..]] + settings
-  test_db.run(main.main, database.Migrations.steps, settings: all_settings, scene)
+  test_db.run(main.main, database.Migrations.steps, settings: all_settings, inserts: inserts, scene)
 }
 
 // A statement costs extra trips to the database the first two times on each core and connection.
 // With one of each, a scene can get those out of the way.
-pub fn with_one_connection(scene: fn()) { with_settings(["SQL_POOL=1", "STET_CORES=1"], scene) }
+pub fn with_one_connection(inserts: [Sql] = [], scene: fn()) {
+  with_settings(["SQL_POOL=1", "STET_CORES=1"], inserts, scene)
+}
+
+const whole_world: Str = `[{"lat":-90,"lng":-180},{"lat":-90,"lng":0},{"lat":-90,"lng":180},`
+  + `{"lat":90,"lng":180},{"lat":90,"lng":0},{"lat":90,"lng":-180}]`
+
+// Buyers who'd like any home anywhere, but whose budget no cut reaches.
+pub fn onlookers(count: Int) -> Sql {
+  """
+    with added as (
+      insert into account (name, role) select 'x', 'buyer' from generate_series(1, {count})
+      returning id)
+    insert into search (buyer_id, name, max_price, min_bedrooms, min_bathrooms, features, area, bounds)
+    select id, 'x', 1, 0, 0, array[]::text[], {whole_world}, box(point(-180, -90), point(180, 90))
+    from added
+    """
+}
+
+pub fn with_five_onlookers(scene: fn()) { with_rows([onlookers(5)], scene) }
 
 pub fn with_token(name: Str, token: Str) -> TestClient {
   as_user(name).with_header("authorization", "Bearer {token}")

@@ -3,8 +3,8 @@ import server/scenarios { TestClient, set_peer }
 import server/test_db
 import server/two_worlds
 import ./helpers {
-  agent, buyer, inbox_of, list_home, listing_body, revise, search_body, search_up_to,
-  with_one_connection, with_server,
+  agent, buyer, inbox_of, list_home, listing_body, onlookers, revise, search_body, search_up_to,
+  with_five_onlookers, with_one_connection, with_server,
 }
 import ./matching { Status }
 
@@ -15,7 +15,7 @@ fn more_buyers(client: TestClient, listing_id: Int, price: Int) -> Int {
 }
 
 test "a cut counts each buyer once, and only those who'd be told of it" {
-  with_server(() => {
+  with_five_onlookers(() => {
     (ann, bo, cy, di, al) = (buyer("ann"), buyer("bo"), buyer("cy"), buyer("di"), agent("al"))
     id = list_home(al, 500_000)
     _ = (search_up_to(ann, 450_000), search_up_to(ann, 460_000))
@@ -32,7 +32,7 @@ test "a cut counts each buyer once, and only those who'd be told of it" {
 }
 
 test "the reply has only the count, and the prices that were compared" {
-  with_server(() => {
+  with_five_onlookers(() => {
     (ann, al) = (buyer("ann"), agent("al"))
     _ = search_up_to(ann, 450_000)
     expect al.get("/listings/{list_home(al, 499_900)}/reach?price=449900").body
@@ -84,8 +84,8 @@ test "the count is for the rounded prices, so the real cut may reach more buyers
   })
 }
 
-test "by halving, an agent finds a lone buyer's band, and nothing finer" {
-  with_server(() => {
+test "by halving, an agent finds the band of the only budget in reach, and nothing finer" {
+  with_five_onlookers(() => {
     (ann, al) = (buyer("ann"), agent("al"))
     _ = search_up_to(ann, each(300_000, 302_345, 304_999))
     id = list_home(al, 1_000_000)
@@ -111,7 +111,7 @@ type Budgets = List<Budget> where it.size <= 5
 
 test "no reply changes when budgets move within their bands" (budgets: Budgets, offset: Offset) {
   set_time_limit(2m)
-  with_server(() => {
+  with_five_onlookers(() => {
     (buyers, al) = ([buyer("ann"), buyer("bo"), buyer("cy")], agent("al"))
     ids = budgets.map(one => search_up_to(buyers[one.who], one.band * 5000 + one.offset))
 
@@ -140,7 +140,7 @@ test "the count is how many are told of a cut between the reply's prices" (
   discount: Discount,
 ) {
   set_time_limit(2m)
-  with_server(() => {
+  with_five_onlookers(() => {
     (buyers, al) = ([buyer("ann"), buyer("bo"), buyer("cy")], agent("al"))
     for one in budgets {
       _ = search_up_to(buyers[one.who], one.band * 5000 + one.offset)
@@ -154,7 +154,7 @@ test "the count is how many are told of a cut between the reply's prices" (
 
 test "an agent can't tell that their changes are reaching a buyer whom no count includes" {
   set_time_limit(5m)
-  two_worlds.run(with_server, worlds => {
+  two_worlds.run(with_five_onlookers, worlds => {
     (ann, al) = (buyer("ann"), agent("al"))
 
     // Ann can afford any price, so no cut gains her.
@@ -173,7 +173,7 @@ test "an agent can't tell that their changes are reaching a buyer whom no count 
 
 test "an agent can't tell two budgets in one step apart, even by repricing the listing" {
   set_time_limit(5m)
-  two_worlds.run(with_server, worlds => {
+  two_worlds.run(with_five_onlookers, worlds => {
     (ann, al) = (buyer("ann"), agent("al"))
     id = list_home(al, 500_000)
     _ = worlds.secretly_either(
@@ -239,7 +239,7 @@ test "no reply takes more trips or fewer when a budget moves within its band" (
   has_rooms: Bool,
 ) {
   set_time_limit(2m)
-  with_one_connection(() => {
+  with_one_connection([onlookers(5)], () => {
     (ann, al) = (buyer("ann"), agent("al"))
     (low, bedrooms) = (budget.band * 5000, if has_rooms { 3 } else { 2 })
     price = low + max(budget.offset, budget.other_offset)

@@ -1,7 +1,7 @@
 // The database finds areas and homes by boxes of floats. These scenes put homes on the very edge of
 // a small area's box, where one that had lost a digit would miss them.
 import server/scenarios { TestClient }
-import ./helpers { agent, buyer, inbox_of, results_of, revise, search_up_to, with_server }
+import ./helpers { agent, buyer, inbox_of, onlookers, results_of, revise, search_up_to, with_rows }
 
 with scenarios
 
@@ -38,7 +38,7 @@ fn list_at(client: TestClient, location: Str) -> Int {
 }
 
 fn expect_exact_edges(block: Block) {
-  with_server(() => {
+  with_rows([onlookers(3)], () => {
     (ann, bo, al) = (buyer("ann"), buyer("bo"), agent("al"))
 
     // Ann draws the block in a new search, and Bo redraws an old one.
