@@ -3,7 +3,7 @@
 import json
 import sql
 import server/db { Schema }
-import server/scenarios { TestClient, as_user }
+import server/scenarios { TestClient, as_user, set_peer }
 import server/test_db
 import ./database
 import ./main
@@ -106,4 +106,16 @@ pub fn inbox_of(client: TestClient) -> List<Text> {
 pub fn results_of(client: TestClient, query: Str = "") -> List<Int> {
   reply = client.get("/results{query}")
   List.filled_by(reply.int_at("items.size"), i => reply.int_at("items.{i}.id"))
+}
+
+const trip = 400ms
+
+// Statements take no time in a scene, so this slows the link to the database and counts the trips.
+pub fn trips_taken(request: fn()) -> Int {
+  set_peer("sql", :slow(trip))
+  start = Clock.monotonic()
+  request()
+  taken = Clock.monotonic() - start
+  set_peer("sql", :ok)
+  (taken + trip / 2).ms() / trip.ms()
 }

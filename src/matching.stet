@@ -168,6 +168,29 @@ fn movements(before: Set<Int>, after: Set<Int>) -> Map<Int, Movement> {
   moved
 }
 
+// ## Who is looking for a home
+
+// The buyers who have a search that the home fits in everything but price.
+pub spec fn audience_of(searches: [SavedSearch], home: Home) -> SpecSet<Int> {
+  claim every id: Int { result.has(id) == is_looking(searches, id, home) }
+
+  SpecSet.of(searches.map(search => search.buyer_id)).filter(id => is_looking(searches, id, home))
+}
+
+pub spec fn is_looking(searches: [SavedSearch], buyer_id: Int, home: Home) -> Bool {
+  any search in searches {
+    search.buyer_id == buyer_id
+      and has_rooms_and_features(home, search.wanted)
+      and area.encloses(search.wanted.area.value, home.location)
+  }
+}
+
+pub spec fn has_rooms_and_features(home: Home, wanted: Criteria) -> Bool {
+  home.bedrooms >= wanted.min_bedrooms
+    and home.bathrooms >= wanted.min_bathrooms
+    and every feature in wanted.features { home.features.has(feature) }
+}
+
 // ## Harm that must never happen
 
 pub proof fn nobody_is_offered_what_they_cannot_buy(

@@ -81,9 +81,29 @@ pub proof fn budgets_are_hidden(
   prove gained(real, home, from, to) == gained(other, home, from, to)
 }
 
+// While fewer than five buyers are looking, no budget changes anything, however far it moves.
+pub proof fn few_buyers_show_no_budget(
+  home: Home,
+  price: Price,
+  real: [SavedSearch],
+  other: [SavedSearch],
+  real_reply: Reach,
+  other_reply: Reach,
+) {
+  require matching.audience_of(real, home).size() < 5
+  require real.size == other.size
+  require every i in 0..real.size { differ_only_in_budget(real[i], other[i]) }
+  require is_reply(real_reply, real, home, price), is_reply(other_reply, other, home, price)
+
+  claim real_reply == other_reply
+}
+
 spec fn are_alike(a: SavedSearch, b: SavedSearch) -> Bool {
+  differ_only_in_budget(a, b) and a.wanted.max_price / band == b.wanted.max_price / band
+}
+
+spec fn differ_only_in_budget(a: SavedSearch, b: SavedSearch) -> Bool {
   a.buyer_id == b.buyer_id
-    and a.wanted.max_price / band == b.wanted.max_price / band
     and a.wanted.min_bedrooms == b.wanted.min_bedrooms
     and a.wanted.min_bathrooms == b.wanted.min_bathrooms
     and identical(a.wanted.features, b.wanted.features)

@@ -1,10 +1,10 @@
 import sql
-import server/scenarios { TestClient, set_peer }
+import server/scenarios { TestClient }
 import server/test_db
 import server/two_worlds
 import ./helpers {
   agent, buyer, inbox_of, list_home, listing_body, onlookers, revise, search_body, search_up_to,
-  with_five_onlookers, with_one_connection, with_server,
+  trips_taken, with_five_onlookers, with_one_connection, with_server,
 }
 import ./matching { Status }
 
@@ -190,18 +190,6 @@ test "an agent can't tell two budgets in one step apart, even by repricing the l
 }
 
 // ## How long a reply takes
-
-const trip = 400ms
-
-// Statements take no time in a scene, so this slows the link to the database and counts the trips.
-fn trips_taken(request: fn()) -> Int {
-  set_peer("sql", :slow(trip))
-  start = Clock.monotonic()
-  request()
-  taken = Clock.monotonic() - start
-  set_peer("sql", :ok)
-  (taken + trip / 2).ms() / trip.ms()
-}
 
 test "repricing a withdrawn home takes as long on either side of a buyer's budget" {
   with_one_connection(() => {
