@@ -35,19 +35,23 @@
    outside my area or off the market.
 5. An agent never sees my name or my searches, and no other buyer sees my searches or my inbox. Of
    an agent's replies, my searches affect only the counts for price cuts, and those are the same
-   wherever my budget is in its band of 5,000, such as 300,000 to 304,999. The band isn't hidden: if
-   I'm the only buyer who covers a home, about ten questions find it, though not whose it is.
-   Nor is a reply's time wholly hidden (see above).
-6. The count that I get for a price cut is the number of buyers who'd be told of a cut between the
-   two prices in the reply, which are mine rounded up to multiples of 5,000. Each counts once, and
-   asking changes nothing. If either price was rounded, my real cut may reach more or fewer, but
-   only by buyers with a budget that the rounding passed over. So 305,000 to 301,000 counts 0.
+   wherever my budget is in its band of 5,000, such as 300,000 to 304,999.
+6. With an audience of five or more (rule 10), I get a count for a price cut, even if it's 0, 1 or 2.
+   It's the number of buyers who'd be told of a cut between the two prices in the reply, which are
+   mine rounded up to multiples of 5,000. Each counts once, and asking changes nothing. If either
+   price was rounded, my real cut may reach more or fewer, but only by buyers with a budget that the
+   rounding passed over.
 7. Nobody else can change my listings.
 8. Once the admin is told that my token is replaced, nothing more is saved under the old one. A write
    that was on its way gets 401, though a read that was may still be answered.
 9. However many writes another account has sent, it has one place in the queue for the turn. Its
    waiting writes still hold database connections, so while I wait for one of those, a few more may
    go ahead of mine: usually under 5, and up to 11 when measured.
+10. While fewer than five buyers are looking for a home, its agent gets the same replies whatever my
+    budget is. If it's for sale, every question about a cut gets `null`, and no budget affects the
+    trips to the database that answer it. The buyers who are looking, its audience, are those with one
+    search that has its area, rooms and features, at the moment when the agent asks. Each counts
+    once, whatever their budget, and the agent isn't told how many there are.
 
 ## Other rules
 - An account has one role. An admin can't use the buyers' or the agents' routes, but can issue a token
@@ -69,7 +73,8 @@
   clears it, even if they delete the search. Entries' numbers rise, with gaps, and their times are in
   the same order.
 - A home that was in a buyer's results when they saved the search can leave with no entry for entering.
-- Asking about a price above the listing's gets 400. A cut to a home that's off the market reaches 0.
+- Asking about a price above the listing's gets 400, whatever its audience. A cut to a home that's off
+  the market counts 0, and reads no searches.
 - A page of results ends early once it has read 10,000 nearby homes. It may then be short or empty,
   and still have a `next`.
 - A buyer may keep 50 searches, and gets 409 past that. An agent's listings have no quota.

@@ -30,11 +30,13 @@ say where it listens, and HOSTS lists the names that it answers to.
       "location": {"lat": 51.5, "lng": -0.1}}'
 
     api $AGENT '/listings/1/reach?price=450000'
-    # {"from_price":480000,"to_price":450000,"more_buyers":1}
+    # {"from_price":480000,"to_price":450000,"more_buyers":null}
     api $AGENT /listings/1 -X PATCH --json '{"price": 450000}'
     api $BUYER /inbox
     # {"items":[{"number":2,"movement":"entered","at":"…","listing_id":1,"home":{…}}],"has_more":false}
     api $BUYER '/inbox?through=2' -X DELETE
+
+The count is `null` there because Ann is the only buyer looking, as "Asking about a cut" explains.
 
 ## Routes
 
@@ -49,12 +51,25 @@ say where it listens, and HOSTS lists the names that it answers to.
 | Buyer | `DELETE /inbox?through=NUMBER` | Clears that entry and the earlier ones |
 | Agent | `POST /listings`, `GET /listings` | Adds a listing, or lists their own |
 | Agent | `GET`, `PATCH /listings/:id` | Shows or revises one. Its `status` is `for_sale`, `withdrawn` or `sold` |
-| Agent | `GET /listings/:id/reach?price=` | How many more buyers that price would reach. Both prices are rounded up to a multiple of 5,000, to hide budgets |
+| Agent | `GET /listings/:id/reach?price=` | How many more buyers that price would reach, or `null` if fewer than five are looking |
 | Anyone | `GET /healthz` | Whether the server is up |
 
 A list has up to 100 `items`, or `?limit=`. While it has a `next`, pass that as `?after=` for more. A
 PATCH changes only the fields that it sends. A write that's retried within a day with the same
 `Idempotency-Key` header is done once, except that asking for a token always makes a new one.
+
+## Asking about a cut
+
+Both prices are rounded up to a multiple of 5,000, and `more_buyers` is how many buyers a cut between
+those two would reach.
+
+`null` means that the count is withheld, and not that the cut would reach nobody. It's the answer to
+every question about a home that's for sale and has an audience of under five, even of nobody. The
+audience is the buyers who have a search that the home fits in everything but price, each counted
+once, whatever their budget. The agent isn't told its size. A home that's off the market counts 0.
+
+**This doesn't hide every budget.** With five or more, counts show which bands of 5,000 hold budgets,
+though not whose. An agent who compares counts across edits or over time may still single one out.
 
 ## What's proved
 
@@ -84,21 +99,24 @@ PATCH changes only the fields that it sends. A write that's retried within a day
 - The news that's handed on to be saved is what testing every saved search would give, although only
   some are looked up, and those in batches. Saving it as entries is only tested.
 
-**The count for a cut** (src/price_cut.stet, src/listings.stet)
+**The count for a cut** (src/price_cut.stet, src/audience.stet, src/listings.stet)
 
-- The reply has both prices, rounded up to multiples of 5,000, and the number of buyers who'd be
-  told of a cut between those two. No other handler can call the function that counts.
+- The reply has both prices, rounded up to multiples of 5,000. It has no count just when the home is
+  for sale and its audience is under five. Otherwise it has the number of buyers who'd be told of a
+  cut between those two prices. No other handler can call the function that counts.
+- With an audience of under five, the reply is the same whatever the budgets are. The lookup that
+  goes by budget is only sent once five buyers have been found.
 - A buyer is only counted wrongly for the real cut if they have a budget that the rounding passed
   over. So the count is exact if neither price was rounded.
 - The reply is the same wherever each budget is in its band of 5,000. Once the agent is let in with a
   valid price, the request is only refused if the listing can't be found, the price is a rise, or
-  reading the searches fails. The band itself isn't hidden (NOTES.md, rule 5), and no proof covers
-  how long a reply takes.
+  reading the searches fails. No proof covers how long a reply takes.
 
-A proof can't see what SQL does. So the claims about the news and the count assume that the lookup
-finds each search whose box and budget cover the home, that reading by id returns those rows, and
-that the searches stand still meanwhile. `database_has` in src/audience.stet says that exactly. No
-claim says that a request won't panic or run out of time.
+A proof can't see what SQL does. So the claims about the news and the count assume that one lookup
+finds each search whose box and budget cover the home, that the other finds each whose box, rooms and
+features suit it, that reading by id returns those rows, and that the searches stand still meanwhile.
+`database_has` in src/audience.stet says that exactly. No claim says that a request won't panic or
+run out of time.
 
 ## What's checked as it runs
 
@@ -119,7 +137,8 @@ refuses to commit any of these:
   between two real copies.
 - That each person reaches only their own data, and that an agent's other replies show nothing of a
   buyer.
-- That an agent's requests make the same trips to the database wherever a budget is in its band.
+- That an agent's requests make the same trips to the database wherever a budget is in its band, and
+  that with an audience of under five, asking about a cut makes the same trips whatever the budgets.
 - That no route saves anything for a token that has been replaced, even if the request was on its way.
 - That few of one account's waiting writes go ahead of another's. For floods that use every
   connection, that's tested on one core.
@@ -131,6 +150,9 @@ Measured by hand on four cores, with 200,000 searches and 300,000 listings: a ch
 searches cover takes 7 ms, and one that enters 100,000 buyers' results takes 2 s. Changes to listings
 and searches take turns, so that made about 120 a second, and more copies don't raise it. The server
 peaked at 180 MB. Adding the database's checks to that many rows took 4 s, once, at startup.
+
+Asking about a cut takes 5 ms where 150 searches cover the home. Where a million do, it takes 1 s to
+find that five are looking, and up to 6 s in all.
 
 A change that enters a million buyers' results takes 21 s. A request has 30 s, so a home that many
 more than that want can't be listed or marked sold. Keep Postgres's statistics fresh after a bulk

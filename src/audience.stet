@@ -45,13 +45,30 @@ fn deliver(edit tx: Tx, turn: Turn, change_id: Int, news: Map<Int, Movement>) {
     """)
 }
 
-pub fn count_buyers_gained(edit tx: Tx, cut: Cut) -> Int {
+// None if too few buyers are looking for a count to hide them.
+pub fn count_buyers_gained(edit tx: Tx, cut: Cut) -> Int? {
   claim fails == has_lookup_failed()
   claim every table: List<SavedSearch> {
     if succeeds and database_has(table) {
-      result == matching.buyers_gained(table, cut.before, cut.after).size()
+      (result is none) == price_cut.is_withheld(table, cut.before)
+        and if result is some(count) {
+          count == matching.buyers_gained(table, cut.before, cut.after).size()
+        }
     }
   }
+
+  // That lookup goes by budget, so the time to read what it finds would show a lone buyer's band.
+  claim before look_up(_, _, _) { has_enough_buyers returned true }
+
+  if cut.after.status is not :for_sale {
+    prove every table: List<SavedSearch> {
+      matching.buyers_gained(table, cut.before, cut.after) == SpecSet<Int>()
+    }
+
+    return 0
+  }
+
+  if not has_enough_buyers(edit tx, cut.before) { return none }
 
   tally = tally_candidates(edit tx, cut.before, cut.after)
   prove every table: List<SavedSearch> {
@@ -98,7 +115,75 @@ fn tally_candidates(edit tx: Tx, before: Home?, after: Home) -> Tally {
   tally
 }
 
-// ## The two statements
+// Stops reading as soon as it has found enough. No budget affects which searches it reads.
+fn has_enough_buyers(edit tx: Tx, home: Home) -> Bool {
+  claim fails == has_lookup_failed()
+  claim every table: List<SavedSearch> {
+    if succeeds and database_has(table) {
+      result == (matching.audience_of(table, home).size() >= price_cut.min_audience)
+    }
+  }
+
+  // Postgres's order changes when a search is edited, and the number of batches shouldn't.
+  ids = look_up_audience(edit tx, home).sorted()
+  var buyers = Set<Int>(), done = 0
+  spec var seen: [SavedSearch] = []
+
+  // A batch is read even if it's empty, so that the agent can't time whether anyone is looking.
+  loop {
+    invariant 0 <= done <= ids.size
+    invariant not has_lookup_failed()
+    invariant every id: Int { buyers.has(id) == matching.is_looking(seen, id, home) }
+    invariant every table: List<SavedSearch> {
+      if database_has(table) { are_rows_with_ids(seen, table, ids[..done]) }
+    }
+
+    end = min(done + batch_size, ids.size)
+    batch = read_searches(edit tx, ids[done..end])
+    buyers.add_all(matching.buyers_looking(batch, home))
+    done = end
+
+    spec seen = seen + batch
+    prove every id: Int { buyers.has(id) == matching.is_looking(seen, id, home) }
+    prove every table: List<SavedSearch> {
+      if database_has(table) {
+        buyers.size <= matching.audience_of(table, home).size()
+          and if done == ids.size { buyers.size == matching.audience_of(table, home).size() }
+      }
+    } by {
+      if database_has(table) {
+        prove finds_audience(ids, table, home)
+        audience_among_rows(buyers, seen, table, ids[..done], home)
+      }
+    }
+
+    if buyers.size >= price_cut.min_audience { return true }
+    if done == ids.size { return false }
+  }
+}
+
+// Any of the searches give part of the audience, and those that the lookup finds give all of it.
+proof fn audience_among_rows(
+  buyers: Set<Int>,
+  rows: [SavedSearch],
+  table: [SavedSearch],
+  ids: [Int],
+  home: Home,
+) {
+  require are_rows_with_ids(rows, table, ids)
+  require every id: Int { buyers.has(id) == matching.is_looking(rows, id, home) }
+
+  claim buyers.size <= matching.audience_of(table, home).size()
+  claim if finds_audience(ids, table, home) {
+    buyers.size == matching.audience_of(table, home).size()
+  }
+
+  (found, whole) = (SpecSet.of(buyers.keys()), matching.audience_of(table, home))
+  prove whole.has_all(found)
+  prove if finds_audience(ids, table, home) { found.has_all(whole) }
+}
+
+// ## The three statements
 
 // A proof can't see what a statement does, so this is what the claims assume, and only tests check.
 // The table stands still during a turn, and during a query's snapshot.
@@ -109,12 +194,27 @@ pub spec fn database_has(table: [SavedSearch]) -> Bool {
         ids.has(search.id)
       }
     }
-  } and every read_searches(_, ids) returned rows { are_rows_with_ids(rows, table, ids) }
+  }
+    and every look_up_audience(_, home) returned ids { finds_audience(ids, table, home) }
+    and every read_searches(_, ids) returned rows { are_rows_with_ids(rows, table, ids) }
+}
+
+// The least that `look_up_audience` has to find.
+spec fn finds_audience(ids: [Int], table: [SavedSearch], home: Home) -> Bool {
+  every search in table {
+    if box_has(home, search.wanted) and matching.has_rooms_and_features(home, search.wanted) {
+      ids.has(search.id)
+    }
+  }
 }
 
 // The least that `might_fit` has to find.
 spec fn passes_lookup(home: Home, wanted: Criteria) -> Bool {
-  area.lookup_box(wanted.area.value).has(home.location.degrees()) and wanted.max_price >= home.price
+  box_has(home, wanted) and wanted.max_price >= home.price
+}
+
+spec fn box_has(home: Home, wanted: Criteria) -> Bool {
+  area.lookup_box(wanted.area.value).has(home.location.degrees())
 }
 
 spec fn are_rows_with_ids(rows: [SavedSearch], table: [SavedSearch], ids: [Int]) -> Bool {
@@ -128,7 +228,9 @@ spec fn are_rows_with_ids(rows: [SavedSearch], table: [SavedSearch], ids: [Int])
     }
 }
 
-pub spec fn has_lookup_failed() -> Bool { look_up failed _ or read_searches failed _ }
+pub spec fn has_lookup_failed() -> Bool {
+  look_up failed _ or look_up_audience failed _ or read_searches failed _
+}
 
 data Candidates is Row { search_ids: List<Int>? }
 
@@ -137,6 +239,18 @@ fn look_up(edit tx: Tx, one: Home, other: Home) -> List<Int> {
   candidates = row.required(tx.one<Candidates>("""
     select array_agg(id) as search_ids from {access.all_searches()}
     where ({might_fit(one)}) or ({might_fit(other)})
+    """))
+
+  candidates.search_ids else []
+}
+
+// This only narrows the field too, and `matching.buyers_looking` decides.
+fn look_up_audience(edit tx: Tx, home: Home) -> List<Int> {
+  at = home.location.degrees()
+  candidates = row.required(tx.one<Candidates>("""
+    select array_agg(id) as search_ids from {access.all_searches()}
+    where bounds && box(point({at.lng}, {at.lat})) and features <@ {home.features}::text[]
+      and min_bedrooms <= {home.bedrooms} and min_bathrooms <= {home.bathrooms}
     """))
 
   candidates.search_ids else []

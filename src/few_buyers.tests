@@ -2,8 +2,8 @@
 import server/scenarios { TestClient }
 import server/two_worlds
 import ./helpers {
-  agent, buyer, list_home, onlookers, revise, search_body, search_up_to, trips_taken,
-  with_one_connection, with_rows, with_server,
+  agent, buyer, inbox_of, list_home, onlookers, results_of, revise, search_body, search_up_to,
+  trips_taken, with_one_connection, with_rows, with_server,
 }
 import ./matching { Price, Status }
 
@@ -20,6 +20,103 @@ test "the only buyer in a village has no count on either side of their budget" {
     id = list_home(al, 5_000_000)
     expect ask(al, id, 635_000) == `{"from_price":5000000,"to_price":635000,"more_buyers":null}`
     expect ask(al, id, 640_000) == `{"from_price":5000000,"to_price":640000,"more_buyers":null}`
+  })
+}
+
+// ## Who counts as looking
+
+const triangle: Str = `[{"lat":51.4,"lng":-0.3},{"lat":51.4,"lng":0.1},{"lat":51.6,"lng":-0.1}]`
+
+// Its box has the home, but it doesn't.
+const beside: Str = `[{"lat":51.4,"lng":-0.3},{"lat":51.6,"lng":-0.3},{"lat":51.6,"lng":0.0}]`
+
+fn list_house(client: TestClient) -> Int {
+  body = `{"address":"x","price":480000,"bedrooms":3,"bathrooms":1,"features":["garden"],`
+    + `"location":{"lat":51.5,"lng":-0.1}}`
+  client.post("/listings", body).int_at("id")
+}
+
+fn save(client: TestClient, max_price: Int, area: Str = triangle, needs: Str = "") -> Int {
+  body = "\{\"name\":\"x\",\"max_price\":{max_price},\"area\":{area}{needs}}"
+  client.post("/searches", body).int_at("id")
+}
+
+// Returns the first of them.
+fn add_four_buyers() -> TestClient {
+  buyers = ["ann", "bo", "cy", "di"].map(name => buyer(name))
+  for i, limit in [450_000, 460_000, 470_000, 500_000] { _ = save(buyers[i], limit) }
+  buyers[0]
+}
+
+fn count_at(client: TestClient, listing_id: Int, price: Int) -> Text {
+  client.get("/listings/{listing_id}/reach?price={price}").json_at("more_buyers")
+}
+
+test "one buyer gets the replies that nobody does, and is still told of a real cut" {
+  with_server(() => {
+    (ann, al) = (buyer("ann"), agent("al"))
+    id = list_house(al)
+    prices = [450_000, 455_000, 480_000]
+    replies =
+      prices.map(price => "\{\"from_price\":480000,\"to_price\":{price},\"more_buyers\":null}")
+    expect prices.map(price => ask(al, id, price)) == replies
+
+    _ = save(ann, 450_000)
+    expect prices.map(price => ask(al, id, price)) == replies
+
+    revise(al, id, `{"price":450000}`)
+    expect inbox_of(ann) == ["entered {id}"] and results_of(ann) == [id]
+  })
+}
+
+test "a buyer with three searches is one of the audience" {
+  with_server(() => {
+    (ann, al) = (add_four_buyers(), agent("al"))
+    _ = (save(ann, 450_000), save(ann, 450_000))
+    expect count_at(al, list_house(al), 450_000) == "null"
+  })
+}
+
+test "a fifth buyer makes a count whatever their budget, for as long as they're looking" {
+  with_server(() => {
+    _ = add_four_buyers()
+    (eve, al) = (buyer("eve"), agent("al"))
+    (id, search) = (list_house(al), "/searches/{save(eve, 100_000)}")
+    expect [450_000, 455_000, 475_000].map(price => count_at(al, id, price)) == ["3", "2", "0"]
+    expect ask(al, id, 466_000) == `{"from_price":480000,"to_price":470000,"more_buyers":1}`
+
+    expect eve.patch(search, `{"features":["pool"]}`).status() == 200
+    expect count_at(al, id, 450_000) == "null"
+    revise(al, id, `{"features":["garden","pool"]}`)
+    expect count_at(al, id, 450_000) == "3"
+    expect eve.delete(search).status() == 204
+    expect count_at(al, id, 450_000) == "null"
+  })
+}
+
+test "one search has to have the area, the rooms and the features" {
+  with_server(() => {
+    _ = add_four_buyers()
+    (eve, al) = (buyer("eve"), agent("al"))
+    needs = each(`,"min_bedrooms":4`, `,"min_bathrooms":2`, `,"features":["garden","pool"]`)
+    _ = (save(eve, 100_000, needs: needs), save(eve, 100_000, beside))
+    id = list_house(al)
+    expect count_at(al, id, 450_000) == "null"
+
+    _ = save(eve, 100_000, needs: `,"min_bedrooms":3,"min_bathrooms":1,"features":["garden"]`)
+    expect count_at(al, id, 450_000) == "3"
+  })
+}
+
+test "with one buyer, a rise and a stranger are refused, and a home off the market counts 0" {
+  with_server(() => {
+    al = agent("al")
+    _ = save(buyer("ann"), 450_000)
+    id = list_house(al)
+    expect al.get("/listings/{id}/reach?price=480001").status() == 400
+    expect agent("bea").get("/listings/{id}/reach?price=450000").status() == 404
+    revise(al, id, each(`{"status":"sold"}`, `{"status":"withdrawn"}`))
+    expect count_at(al, id, 450_000) == "0"
   })
 }
 

@@ -63,6 +63,10 @@ fn show_reach(agent: Agent, edit tx: Tx, id: Id<Listings>, proposal: Proposal) -
   }
 
   cut = Cut(home, proposal.price)
+  prove every table: List<SavedSearch> {
+    matching.audience_of(table, cut.before) == matching.audience_of(table, home)
+  }
+
   Reach {
     from_price: cut.before.price,
     to_price: cut.after.price,

@@ -191,6 +191,13 @@ pub spec fn has_rooms_and_features(home: Home, wanted: Criteria) -> Bool {
     and every feature in wanted.features { home.features.has(feature) }
 }
 
+pub fn buyers_looking(searches: [SavedSearch], home: Home) -> Set<Int> {
+  claim every id: Int { result.has(id) == is_looking(searches, id, home) }
+
+  // Every budget covers the lowest price.
+  buyers_who_want(searches, Home { ..home, price: 1, status: :for_sale })
+}
+
 // ## Harm that must never happen
 
 pub proof fn nobody_is_offered_what_they_cannot_buy(

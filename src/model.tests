@@ -2,7 +2,7 @@
 // The world is small, so that searches and listings often meet, and meet at their limits.
 import json
 import server/scenarios { TestClient }
-import ./helpers { agent, buyer, inbox_of, results_of, revise, with_server }
+import ./helpers { agent, buyer, inbox_of, onlookers, results_of, revise, with_rows }
 
 with scenarios
 
@@ -25,9 +25,11 @@ data House {
 fn dollars(level: Int) -> Int { 100_000 + level * 50_000 }
 
 fn suits(house: House, wish: Wish) -> Bool {
-  house.is_for_sale
-    and house.price <= wish.budget
-    and house.bedrooms >= wish.bedrooms
+  house.is_for_sale and house.price <= wish.budget and suits_but_for_price(house, wish)
+}
+
+fn suits_but_for_price(house: House, wish: Wish) -> Bool {
+  house.bedrooms >= wish.bedrooms
     and house.bathrooms >= wish.bathrooms
     and (house.has_pool or not wish.needs_pool)
     and house.x >= wish.x
@@ -57,6 +59,7 @@ fn House.body(self) -> Text {
 }
 
 type Model {
+  onlookers: Int,
   wishes: Map<Int, Wish> = Map(),
   houses: Map<Int, House> = Map(),
   inboxes: List<List<Text>> = [[], []],
@@ -64,6 +67,12 @@ type Model {
 
 fn Model.wants(self, who: Int, house: House) -> Bool {
   @wishes.any((_, wish) => wish.buyer == who and suits(house, wish))
+}
+
+fn Model.audience(self, house: House) -> Int {
+  @onlookers + [0, 1].count(who => {
+    @wishes.any((_, wish) => wish.buyer == who and suits_but_for_price(house, wish))
+  })
 }
 
 fn Model.set_house(edit self, id: Int, house: House) {
@@ -85,7 +94,8 @@ fn Model.expect_same(self, buyers: [TestClient], al: TestClient) {
   for id, house in @houses {
     cheapest = House { ..house, price: 0 }
     gained = [0, 1].count(who => @wants(who, cheapest) and not @wants(who, house))
-    expect al.get("/listings/{id}/reach?price={dollars(0)}").int_at("more_buyers") == gained
+    count = if house.is_for_sale and @audience(house) < 5 { "null" } else { "{gained}" }
+    expect al.get("/listings/{id}/reach?price={dollars(0)}").json_at("more_buyers") == count
   }
 }
 
@@ -103,9 +113,11 @@ type Actions = List<Action> where it.size <= 10
 
 test "the server agrees with a plain model" (wishes: Wishes, actions: Actions) {
   set_time_limit(5m)
-  with_server(() => {
+
+  // With three, a count takes both of the other buyers. With four, it takes either.
+  var model = Model { onlookers: each(3, 4) }
+  with_rows([onlookers(model.onlookers)], () => {
     (buyers, al) = ([buyer("ann"), buyer("bo")], agent("al"))
-    var model = Model {}
     opening: List<Action> = [:list(House { price: 0 }), :list(House { price: 2 })]
     for action in wishes.map(wish => Action.save(wish)) + opening + actions {
       match action {
