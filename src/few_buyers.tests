@@ -1,5 +1,7 @@
 // Where fewer than five buyers are looking for a home, its agent learns nothing of their budgets.
-import server/scenarios { TestClient }
+import sql
+import tasks
+import server/scenarios { TestClient, set_peer, wait }
 import server/two_worlds
 import ./helpers {
   agent, buyer, inbox_of, list_home, onlookers, results_of, revise, search_body, search_up_to,
@@ -120,6 +122,55 @@ test "with one buyer, a rise and a stranger are refused, and a home off the mark
   })
 }
 
+// Each of 20 buyers has 50 searches that pass beside the home, which fill two batches.
+fn with_near_misses(scene: fn()) {
+  buyers: Sql = "insert into account (name, role) select 'y', 'buyer' from generate_series(1, 20)"
+  searches: Sql = """
+    insert into search (buyer_id, name, max_price, min_bedrooms, min_bathrooms, features, area, bounds)
+    select id, 'x', 450000, 0, 0, array[]::text[], {beside}, box(point(-0.3, 51.4), point(0, 51.6))
+    from generate_series(1, 50), account where name = 'y'
+    """
+
+  with_rows([onlookers(4), buyers, searches], scene)
+}
+
+test "the audience is added up over batches" {
+  with_near_misses(() => {
+    al = agent("al")
+    id = list_house(al)
+    expect count_at(al, id, 450_000) == "null"
+    _ = save(buyer("eve"), 450_000)
+    expect count_at(al, id, 450_000) == "1"
+  })
+}
+
+test "a buyer who leaves during a question is in both the audience and the count, or neither" {
+  with_server(() => {
+    _ = add_four_buyers()
+    (eve, al) = (buyer("eve"), agent("al"))
+    id = list_house(al)
+    set_peer("sql", :slow(100ms))
+
+    // The deletion starts later each time, so it lands between each two of the question's steps.
+    counts = List.filled_by(30, step => {
+      search_id = save(eve, 450_000)
+      (count, _) = tasks.all(
+        () => {
+          wait(400ms)
+          count_at(al, id, 450_000)
+        },
+        () => {
+          wait(50ms * step)
+          expect eve.delete("/searches/{search_id}").status() == 204
+        },
+      )
+      count
+    })
+
+    expect Set.of(counts) == Set.of(["null", "4"])
+  })
+}
+
 // ## Whatever the budgets are
 
 type Who = Int where 0 <= it <= 3
@@ -156,6 +207,17 @@ test "with up to four buyers, no budget changes a reply or its trips to the data
     }
 
     expect probe(al, id, prices) == seen
+  })
+}
+
+test "a question takes as many trips with four buyers looking as with none" {
+  with_one_connection(() => {
+    al = agent("al")
+    id = list_house(al)
+    _ = probe(al, id, [1, 1])  // to warm up
+    with_nobody = probe(al, id, [450_000])
+    _ = add_four_buyers()
+    expect probe(al, id, [450_000]) == with_nobody
   })
 }
 

@@ -37,6 +37,7 @@ with running():
 
     listing = call(agent, "POST", "/listings", dict(HOME, price=TOP_PRICE))["id"]
     assert call(agent, "GET", f"/listings/{listing}/reach?price=1")["more_buyers"] == len(buyers)
+    assert call(agent, "GET", "/listings/1/reach?price=1")["more_buyers"] is None  # a near miss
     call(agent, "PATCH", f"/listings/{listing}", HOME)
     for buyer in buyers:
         assert [entry["listing_id"] for entry in call(buyer, "GET", "/inbox")["items"]] == [listing]
