@@ -1,31 +1,5 @@
 # Notes
 
-## Open questions for the owner
-- **How sharp may the count for a price cut be?** An agent who gets exact counts for any price can
-  find one buyer's budget to the dollar in about 20 questions, by halving. The spec says that they
-  never see a budget, so the safer rule was chosen: both prices are rounded up to a multiple of
-  5,000, and the reply says which two it compared. That falls short of the spec in two ways (rules 5
-  and 6). A cut inside one band counts 0, whoever it would reach. And an agent can still find a lone
-  buyer's band, which is the budget itself if that's a multiple of 5,000. By editing a listing they
-  can probe that unnamed buyer's area, rooms and features too. Wider bands, or withholding small
-  counts, would hide more and miscount more. Which matters most?
-- **Must the time that an edit takes hide budgets completely?** An edit makes the same trips to the
-  database wherever a budget is in its band, but saving an inbox entry takes about 0.06 ms. An agent
-  who times very many edits might find a lone buyer's exact budget from that, though the buyer would
-  get an entry for many of them. Hiding it would take padding every edit to a fixed time, or filling
-  inboxes after the reply, so that they lag. Is either worth it?
-- **How much may one account cost?** There's only the rate limit. Every edit is kept for good, even one
-  that changes nothing, so an agent can add 4 million rows a day, and entries stay until they're
-  cleared. A buyer who floods `/results` with 50 intricate areas slows others' requests, mostly by
-  under a second, but by 4 s at first. Quotas or an expiry would stop that, and would also refuse some
-  honest users.
-- **Is a match a buyer's, or a search's?** It's taken to be the buyer's. A home that leaves one of
-  their searches and enters another, or starts to fit a second one, was in their results and still
-  is, so it makes no entry.
-- **Should saving a search fill the inbox?** It doesn't, and nor does changing or deleting one. The
-  homes that already fit are in the buyer's results at once, and the inbox is for what agents do.
-- **Who makes accounts?** The spec has no sign-up, so an admin adds buyers and agents.
-
 ## Rules that must always hold
 1. I'm told of every home that enters or leaves my results when its listing changes, even if the
    server crashes or others are writing at the same time.
@@ -54,6 +28,10 @@
     once, whatever their budget, and the agent isn't told how many there are.
 
 ## Other rules
+- A match is the buyer's, not a search's. A home that leaves one of their searches and enters another,
+  or starts to fit a second one, makes no entry.
+- Saving, changing or deleting a search makes no entry. The homes that fit are in the results at once.
+- An admin makes every account. There's no sign-up.
 - An account has one role. An admin can't use the buyers' or the agents' routes, but can issue a token
   for any account.
 - ADMIN_TOKEN signs in as account 1, and only changing the setting ends it. A token that's issued for
@@ -80,3 +58,13 @@
 - A buyer may keep 50 searches, and gets 409 past that. An agent's listings have no quota.
 - A buyer or an agent may send 50 requests a second to each copy of the server, in bursts of up to
   1,000, and gets 429 past that. A body may have 64 KiB.
+
+## Known limits, which the owner accepts
+- Bands are 5,000 wide, so a cut inside one counts 0, whoever it would reach, as 305,000 to 301,000 does.
+- With an audience of five or more, counts show which bands hold budgets, though not whose. An agent
+  who compares counts across edits or over time may still single one out.
+- Replies aren't padded and inboxes don't lag, so the time that an edit takes may show a lone buyer's
+  band. Saving an entry takes about 0.06 ms, so very many timed edits might show the budget itself.
+- Beyond the limits above there's no quota and no expiry. Every edit is kept for good, entries stay until
+  they're cleared, and a flood of costly `/results` can slow others by a few seconds. An admin can stop
+  an account that misbehaves by replacing its token.

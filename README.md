@@ -70,6 +70,7 @@ once, whatever their budget. The agent isn't told its size. A home that's off th
 
 **This doesn't hide every budget.** With five or more, counts show which bands of 5,000 hold budgets,
 though not whose. An agent who compares counts across edits or over time may still single one out.
+However few are looking, the time that an edit takes may show a buyer's band (NOTES.md, known limits).
 
 ## What's proved
 
