@@ -105,8 +105,8 @@ However few are looking, the time that an edit takes may show a buyer's band (NO
 - The reply has both prices, rounded up to multiples of 5,000. It has no count just when the home is
   for sale and its audience is under five. Otherwise it has the number of buyers who'd be told of a
   cut between those two prices. No other handler can call the function that counts.
-- With an audience of under five, the reply is the same whatever the budgets are. The lookup that
-  goes by budget is only sent once five buyers have been found.
+- With an audience of under five, the reply is the same whatever the budgets are. A question only
+  looks searches up by budget once it has found five buyers.
 - A buyer is only counted wrongly for the real cut if they have a budget that the rounding passed
   over. So the count is exact if neither price was rounded.
 - The reply is the same wherever each budget is in its band of 5,000. Once the agent is let in with a

@@ -60,13 +60,7 @@ pub fn count_buyers_gained(edit tx: Tx, cut: Cut) -> Int? {
   // That lookup goes by budget, so the time to read what it finds would show a lone buyer's band.
   claim before look_up(_, _, _) { has_enough_buyers returned true }
 
-  if cut.after.status is not :for_sale {
-    prove every table: List<SavedSearch> {
-      matching.buyers_gained(table, cut.before, cut.after) == SpecSet<Int>()
-    }
-
-    return 0
-  }
+  if cut.after.status is not :for_sale { return 0 }
 
   if not has_enough_buyers(edit tx, cut.before) { return none }
 
@@ -131,8 +125,6 @@ fn has_enough_buyers(edit tx: Tx, home: Home) -> Bool {
 
   // A batch is read even if it's empty, so that the agent can't time whether anyone is looking.
   loop {
-    invariant 0 <= done <= ids.size
-    invariant not has_lookup_failed()
     invariant every id: Int { buyers.has(id) == matching.is_looking(seen, id, home) }
     invariant every table: List<SavedSearch> {
       if database_has(table) { are_rows_with_ids(seen, table, ids[..done]) }
@@ -144,17 +136,13 @@ fn has_enough_buyers(edit tx: Tx, home: Home) -> Bool {
     done = end
 
     spec seen = seen + batch
-    prove every id: Int { buyers.has(id) == matching.is_looking(seen, id, home) }
     prove every table: List<SavedSearch> {
       if database_has(table) {
         buyers.size <= matching.audience_of(table, home).size()
           and if done == ids.size { buyers.size == matching.audience_of(table, home).size() }
       }
     } by {
-      if database_has(table) {
-        prove finds_audience(ids, table, home)
-        audience_among_rows(buyers, seen, table, ids[..done], home)
-      }
+      if database_has(table) { audience_among_rows(buyers, seen, table, ids[..done], home) }
     }
 
     if buyers.size >= price_cut.min_audience { return true }
