@@ -7,9 +7,10 @@
 3. An edit that leaves a home in my results, or out of them, gives me no entry.
 4. I'm never offered a home that's over my limit, short of rooms, missing a feature that I require,
    outside my area or off the market.
-5. An agent never sees my name or my searches, and no other buyer sees my searches or my inbox. Of
-   an agent's replies, my searches affect only the counts for price cuts, and those are the same
-   wherever my budget is in its band of 5,000, such as 300,000 to 304,999.
+5. An agent never sees my name, my searches or my marks, and no other buyer sees my searches, marks,
+   inbox or alerts. Of an agent's replies, my searches and dismissals affect only the counts for price
+   cuts, and those are the same wherever my budget is in its band of 5,000, such as 300,000 to 304,999.
+   My watching affects none.
 6. With an audience of five or more (rule 10), I get a count for a price cut, even if it's 0, 1 or 2.
    It's the number of buyers who'd be told of a cut between the two prices in the reply, which are
    mine rounded up to multiples of 5,000. Each counts once, and asking changes nothing. If either
@@ -24,8 +25,15 @@
 10. While fewer than five buyers are looking for a home, its agent gets the same replies whatever my
     budget is. If it's for sale, every question about a cut gets `null`, and no budget affects the
     trips to the database that answer it. The buyers who are looking, its audience, are those with one
-    search that has its area, rooms and features, at the moment when the agent asks. Each counts
-    once, whatever their budget, and the agent isn't told how many there are.
+    search that has its area, rooms and features, and who haven't dismissed it, at the moment when the
+    agent asks. Each counts once, whatever their budget, and the agent isn't told how many there are.
+11. While I watch a home, I get exactly one alert for each change that cuts or raises its price while
+    it's for sale, takes it off the market or puts it back, and for no other. They come in order, even
+    if the server crashes or others are writing at the same time.
+12. While I've dismissed a home, it's never in my results, I get no new entry or alert about it, and
+    I'm not counted for it.
+13. No buyer sees an edit that I make while my listing stays off the market, until I put it back with
+    that edit in it.
 
 ## Other rules
 - A match is the buyer's, not a search's. A home that leaves one of their searches and enters another,
@@ -51,11 +59,21 @@
   clears it, even if they delete the search. Entries' numbers rise, with gaps, and their times are in
   the same order.
 - A home that was in a buyer's results when they saved the search can leave with no entry for entering.
+- A buyer has one mark at most on a listing. It lasts until they change or remove it, whatever happens
+  to the listing or their searches, and applies to every change that's saved after it.
+- Setting, changing or removing a mark neither makes nor removes an entry or an alert. So a home that's
+  no longer dismissed can leave with no entry for entering, or enter with none for having left.
+- Any home that's for sale can be marked. One that's off the market gets 404, unless the buyer has a
+  mark on it. So once they remove that mark, they can't set another until the home is back.
+- A mark shows a home that's off the market as left by the change that last took it off.
+- An alert shows the listing as that change left it, and has the `number` and `at` of any entry for the
+  same change. Its `old_price` is the last price at which the home was for sale before. It stays until
+  the buyer clears their alerts, which leaves the inbox alone, as clearing that does the alerts.
 - Asking about a price above the listing's gets 400, whatever its audience. A cut to a home that's off
   the market counts 0, and reads no searches.
 - A page of results ends early once it has read 10,000 nearby homes. It may then be short or empty,
   and still have a `next`.
-- A buyer may keep 50 searches, and gets 409 past that. An agent's listings have no quota.
+- A buyer may keep 50 searches, and gets 409 past that. Marks and listings have no quota.
 - A buyer or an agent may send 50 requests a second to each copy of the server, in bursts of up to
   1,000, and gets 429 past that. A body may have 64 KiB.
 
@@ -65,6 +83,6 @@
   who compares counts across edits or over time may still single one out.
 - Replies aren't padded and inboxes don't lag, so the time that an edit takes may show a lone buyer's
   band. Saving an entry takes about 0.06 ms, so very many timed edits might show the budget itself.
-- Beyond the limits above there's no quota and no expiry. Every edit is kept for good, entries stay until
-  they're cleared, and a flood of costly `/results` can slow others by a few seconds. An admin can stop
-  an account that misbehaves by replacing its token.
+- Beyond the limits above there's no quota and no expiry. Every edit is kept for good, entries and
+  alerts stay until they're cleared, and a flood of costly `/results` can slow others by a few seconds.
+  An admin can stop an account that misbehaves by replacing its token.
