@@ -9,5 +9,5 @@ limits src/main.stet
   only src/access may use server/tables
   only src/audience may use src/access.all_searches, src/access.all_inboxes
   only src/audience may use src/access.changes_to_add
-  only src/inbox may use src/access.changes
+  only src/inbox, src/marks may use src/access.changes
   nobody may use db.unchecked

@@ -97,9 +97,9 @@ pub Buyer is verbs.Caller<Identity> {
 
 // ## Turns
 
-// Changes to listings and to searches take turns, across all copies of the server. Otherwise a
+// Changes to listings, searches and marks take turns, across all copies of the server. Otherwise a
 // buyer could save a search while a new listing was being matched, and find that home in neither
-// their first results nor their inbox. Neither table can be written without a Turn.
+// their first results nor their inbox. None of those tables can be written without a Turn.
 pub check Turn {}
 
 // Waits for the turn, which lasts until the transaction ends.
@@ -177,6 +177,23 @@ pub fn searches_to_change(buyer: Buyer, _turn: Turn) -> sql.Writable<Searches> {
 
 // Every buyer's. package.stet lets only audience.stet call this.
 pub fn all_searches() -> sql.Rows<Searches> { Searches.whole().shared().read_only() }
+
+// ## Marks
+
+pub type Marks {}
+
+Marks is tables.OfMember {
+  name = "mark"
+  member_column = "buyer_id"
+  may_cross = ["listing_id"]
+}
+
+pub fn own_marks(buyer: Buyer) -> sql.Rows<Marks> { Marks.readable(buyer.owner) }
+
+pub fn marks_to_change(buyer: Buyer, _turn: Turn) -> sql.Writable<Marks> {
+  tables.any_owner_references<Marks>()  // A buyer's mark is on an agent's listing.
+  Marks.writable(buyer.owner)
+}
 
 // ## Inboxes
 

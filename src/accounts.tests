@@ -61,6 +61,8 @@ fn all_writes() -> List<Write> {
     Write { account: 2, method: "PATCH", route: "/searches/:id", body: search },
     Write { account: 2, method: "DELETE", route: "/searches/:id" },
     Write { account: 2, method: "DELETE", route: "/inbox" },
+    Write { account: 2, method: "PUT", route: "/marks/:listing_id", body: `{"mark":"dismissed"}` },
+    Write { account: 2, method: "DELETE", route: "/marks/:listing_id" },
     Write { account: 3, method: "POST", route: "/listings", body: listing },
     Write { account: 3, method: "PATCH", route: "/listings/:id", body: listing },
     Write { account: 4, method: "POST", route: "/accounts", body: `{"name":"x","role":"admin"}` },
@@ -69,7 +71,8 @@ fn all_writes() -> List<Write> {
 }
 
 fn Write.send(self, client: TestClient) -> Int {
-  client.call(@method, "{@route.replace(":id", "1")}?through=1", @body).status()
+  path = @route.replace(":id", "1").replace(":listing_id", "1")
+  client.call(@method, "{path}?through=1", @body).status()
 }
 
 test "no route saves anything for a token that ends while its request is on the way" {
@@ -80,6 +83,7 @@ test "no route saves anything for a token that ends while its request is on the 
 
     clients = ["buyer", "agent", "admin"].map(role => helpers.add_account(role, role))
     _ = (helpers.search_up_to(clients[0], 400_000), helpers.list_home(clients[1], 400_000))
+    helpers.set_mark(clients[0], 1, "watched")
 
     // The server looks at the token before the body has come.
     write = all_writes()[each(0..all_writes().size)]

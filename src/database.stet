@@ -112,5 +112,29 @@ pub Migrations is db.Schema {
           where not point((corner ->> 'lng')::float8, (corner ->> 'lat')::float8) <@ search.bounds)
         """,
     ),
+    db.step(
+      "create_mark",
+      """
+        create table mark (
+          buyer_id bigint not null references account,
+          listing_id bigint not null references listing,
+          mark text not null check (mark in ('watched', 'dismissed')),
+          constraint one_mark_per_listing primary key (buyer_id, listing_id))
+        """,
+    ),
+    // A buyer who could mark any other home would learn of a draft.
+    db_rules.on_insert(
+      "new_mark_is_for_sale",
+      "mark",
+      "(select status = 'for_sale' from listing where listing.id = new.listing_id)",
+    ),
+    // This finds when a home was last for sale, however many drafts there have been since.
+    db.step(
+      "index_change_for_sale",
+      """
+        create index concurrently if not exists change_for_sale on change (listing_id, id)
+        where status = 'for_sale'
+        """,
+    ),
   ]
 }

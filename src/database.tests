@@ -75,3 +75,11 @@ test "a search can't be saved with a box that misses some of its area" {
     for write in writes { expect refusal_of(write).contains("bounds_cover_area") }
   })
 }
+
+test "a home that's off the market can't be given a new mark" {
+  with_server(() => {
+    (_, al) = (buyer("ann"), agent("al"))
+    revise(al, list_home(al, 400_000), `{"status":"sold"}`)
+    expect refusal_of("insert into mark values (2, 1, 'watched')").contains("new_mark_is_for_sale")
+  })
+}

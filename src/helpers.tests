@@ -108,6 +108,24 @@ pub fn results_of(client: TestClient, query: Str = "") -> List<Int> {
   List.filled_by(reply.int_at("items.size"), i => reply.int_at("items.{i}.id"))
 }
 
+pub fn set_mark(client: TestClient, listing_id: Int, mark: Str) {
+  reply = client.put("/marks/{listing_id}", json.object().put("mark", mark).finish())
+  expect reply.status() == 200 and reply.text_at("mark") == mark
+}
+
+// Each mark, with its listing and the status and price that it shows, as in "watched 1 sold
+// 470000".
+pub fn marks_of(client: TestClient, query: Str = "") -> List<Text> {
+  fields_of(client, "/marks{query}", ["mark", "listing_id", "home.status", "home.price"])
+}
+
+fn fields_of(client: TestClient, path: Str, fields: [Str]) -> List<Text> {
+  reply = client.get(path)
+  List.filled_by(reply.int_at("items.size"), i => {
+    fields.map(field => reply.text_at("items.{i}.{field}")).join(" ")
+  })
+}
+
 const trip = 400ms
 
 // Statements take no time in a scene, so this slows the link to the database and counts the trips.

@@ -16,6 +16,7 @@ import ./audience
 import ./database
 import ./inbox
 import ./listings
+import ./marks
 import ./publishing
 import ./results
 import ./searches
@@ -33,6 +34,7 @@ fn add_routes(edit router: http.Router<Identity>) {
   searches.add_routes(edit router)
   results.add_routes(edit router)
   inbox.add_routes(edit router)
+  marks.add_routes(edit router)
   router.health("/healthz", () => true)
 }
 

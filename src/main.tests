@@ -5,7 +5,7 @@ import server/scenarios { TestClient, set_peer, wait }
 import server/test_db
 import ./helpers {
   admin, agent, buyer, inbox_of, list_home, listing_body, results_of, revise, search_body,
-  search_up_to, with_server,
+  search_up_to, set_mark, with_server,
 }
 
 with scenarios
@@ -91,7 +91,26 @@ fn set_up_buyer(name: Str) -> Customer {
 
 test "each of the buyers' routes keeps them apart" {
   set_time_limit(5m)
-  access_test.run(with_server, set_up_buyer, [:untested("/listings/*")])
+  access_test.run(with_server, set_up_buyer, [:untested("/listings/*"), :untested("/marks/*")])
+}
+
+// Any buyer may mark a home that's for sale. This one is sold, so only its watcher may reach it.
+fn set_up_watcher(name: Str) -> Customer {
+  (client, al) = (buyer(name), agent("al"))
+  id = al.post("/listings", listing_body(client, 400_000)).int_at("id")
+  set_mark(client, id, "watched")
+  revise(al, id, `{"status":"sold"}`)
+  Customer { people: [client], staff: [admin()], staff_only: ["/accounts/*"] }
+}
+
+test "each of the watchers' routes keeps them apart" {
+  set_time_limit(5m)
+  access_test.run(with_server, set_up_watcher, [
+    :untested("/listings/*"),
+    :untested("/searches/*"),
+    :untested("/results"),
+    :untested("/inbox"),
+  ])
 }
 
 fn set_up_agent(name: Str) -> Customer {
@@ -108,13 +127,14 @@ test "each of the agents' routes keeps them apart" {
     :untested("/searches/*"),
     :untested("/results"),
     :untested("/inbox"),
+    :untested("/marks/*"),
   ])
 }
 
 test "only a buyer may use the buyers' routes" {
   with_server(() => {
     for client in [agent("al"), admin()] {
-      for path in ["/searches", "/searches/1", "/results", "/inbox"] {
+      for path in ["/searches", "/searches/1", "/results", "/inbox", "/marks"] {
         expect client.get(path).status() == 403
       }
 
@@ -122,6 +142,8 @@ test "only a buyer may use the buyers' routes" {
       expect client.patch("/searches/1", "\{}").status() == 403
       expect client.delete("/searches/1").status() == 403
       expect client.delete("/inbox?through=1").status() == 403
+      expect client.put("/marks/1", `{"mark":"watched"}`).status() == 403
+      expect client.delete("/marks/1").status() == 403
     }
   })
 }
