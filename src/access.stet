@@ -195,6 +195,9 @@ pub fn marks_to_change(buyer: Buyer, _turn: Turn) -> sql.Writable<Marks> {
   Marks.writable(buyer.owner)
 }
 
+// Every buyer's. package.stet lets only audience.stet call this.
+pub fn all_marks() -> sql.Rows<Marks> { Marks.whole().shared().read_only() }
+
 // ## Inboxes
 
 // Every change to a listing, whether or not anyone was told. Its entries share this one copy.

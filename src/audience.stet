@@ -1,5 +1,5 @@
 // Matching in reverse: from a listing to the buyers who want it. This is the only module that reads
-// other people's searches, and it runs on an agent's behalf, so it gives out nothing but a count.
+// other people's searches and marks. It runs on an agent's behalf, so it gives out only a count.
 import sql { Row }
 import server/db { Tx }
 import server/row
@@ -13,7 +13,7 @@ import ./price_cut { Cut }
 pub fn announce(edit tx: Tx, turn: Turn, listing_id: Int, before: Home?, after: Home) {
   claim deliver.calls.size <= 1
   claim every table: List<SavedSearch> {
-    if succeeds and database_has(table) {
+    if succeeds and database_has(table, listing_id) {
       any deliver(_, _, _, news) returned _ {
         every id: Int { news.get(id) == matching.news_for(table, id, before, after) }
       }
@@ -32,7 +32,7 @@ pub fn announce(edit tx: Tx, turn: Turn, listing_id: Int, before: Home?, after: 
     returning id
     """))
 
-  news = tally_candidates(edit tx, before, after).news()
+  news = tally_candidates(edit tx, listing_id, before, after).news()
   deliver(edit tx, turn, change_id, news)
 }
 
@@ -46,10 +46,10 @@ fn deliver(edit tx: Tx, turn: Turn, change_id: Int, news: Map<Int, Movement>) {
 }
 
 // None if too few buyers are looking for a count to hide them.
-pub fn count_buyers_gained(edit tx: Tx, cut: Cut) -> Int? {
+pub fn count_buyers_gained(edit tx: Tx, listing_id: Int, cut: Cut) -> Int? {
   claim fails == has_lookup_failed()
   claim every table: List<SavedSearch> {
-    if succeeds and database_has(table) {
+    if succeeds and database_has(table, listing_id) {
       (result is none) == price_cut.is_withheld(table, cut.before)
         and if result is some(count) {
           count == matching.buyers_gained(table, cut.before, cut.after).size()
@@ -62,11 +62,11 @@ pub fn count_buyers_gained(edit tx: Tx, cut: Cut) -> Int? {
 
   if cut.after.status is not :for_sale { return 0 }
 
-  if not has_enough_buyers(edit tx, cut.before) { return none }
+  if not has_enough_buyers(edit tx, listing_id, cut.before) { return none }
 
-  tally = tally_candidates(edit tx, cut.before, cut.after)
+  tally = tally_candidates(edit tx, listing_id, cut.before, cut.after)
   prove every table: List<SavedSearch> {
-    if database_has(table) {
+    if database_has(table, listing_id) {
       matching.buyers_gained(tally.searches, tally.before, tally.after)
         == matching.buyers_gained(table, cut.before, cut.after)
     }
@@ -79,10 +79,10 @@ pub fn count_buyers_gained(edit tx: Tx, cut: Cut) -> Int? {
 const batch_size = 500
 
 // Reads only the searches that might fit, and has the same news as if it had read them all.
-fn tally_candidates(edit tx: Tx, before: Home?, after: Home) -> Tally {
+fn tally_candidates(edit tx: Tx, listing_id: Int, before: Home?, after: Home) -> Tally {
   claim fails == has_lookup_failed()
   claim every table: List<SavedSearch> {
-    if succeeds and database_has(table) {
+    if succeeds and database_has(table, listing_id) {
       every id: Int {
         matching.news_for(result.searches, id, result.before, result.after)
           == matching.news_for(table, id, before, after)
@@ -98,11 +98,11 @@ fn tally_candidates(edit tx: Tx, before: Home?, after: Home) -> Tally {
     invariant identical(tally.before, before) and identical(tally.after, after)
     invariant not has_lookup_failed()
     invariant every table: List<SavedSearch> {
-      if database_has(table) { are_rows_with_ids(tally.searches, table, ids[..done]) }
+      if database_has(table, listing_id) { are_rows_with_ids(tally.searches, table, ids[..done]) }
     }
 
     end = min(done + batch_size, ids.size)
-    tally.add(read_searches(edit tx, ids[done..end]))
+    tally.add(read_searches(edit tx, listing_id, ids[done..end]))
     done = end
   }
 
@@ -110,10 +110,10 @@ fn tally_candidates(edit tx: Tx, before: Home?, after: Home) -> Tally {
 }
 
 // Stops reading as soon as it has found enough. No budget affects which searches it reads.
-fn has_enough_buyers(edit tx: Tx, home: Home) -> Bool {
+fn has_enough_buyers(edit tx: Tx, listing_id: Int, home: Home) -> Bool {
   claim fails == has_lookup_failed()
   claim every table: List<SavedSearch> {
-    if succeeds and database_has(table) {
+    if succeeds and database_has(table, listing_id) {
       result == (matching.audience_of(table, home).size() >= price_cut.min_audience)
     }
   }
@@ -127,22 +127,24 @@ fn has_enough_buyers(edit tx: Tx, home: Home) -> Bool {
   loop {
     invariant every id: Int { buyers.has(id) == matching.is_looking(seen, id, home) }
     invariant every table: List<SavedSearch> {
-      if database_has(table) { are_rows_with_ids(seen, table, ids[..done]) }
+      if database_has(table, listing_id) { are_rows_with_ids(seen, table, ids[..done]) }
     }
 
     end = min(done + batch_size, ids.size)
-    batch = read_searches(edit tx, ids[done..end])
+    batch = read_searches(edit tx, listing_id, ids[done..end])
     buyers.add_all(matching.buyers_looking(batch, home))
     done = end
 
     spec seen = seen + batch
     prove every table: List<SavedSearch> {
-      if database_has(table) {
+      if database_has(table, listing_id) {
         buyers.size <= matching.audience_of(table, home).size()
           and if done == ids.size { buyers.size == matching.audience_of(table, home).size() }
       }
     } by {
-      if database_has(table) { audience_among_rows(buyers, seen, table, ids[..done], home) }
+      if database_has(table, listing_id) {
+        audience_among_rows(buyers, seen, table, ids[..done], home)
+      }
     }
 
     if buyers.size >= price_cut.min_audience { return true }
@@ -174,8 +176,9 @@ proof fn audience_among_rows(
 // ## The three statements
 
 // A proof can't see what a statement does, so this is what the claims assume, and only tests check.
-// The table stands still during a turn, and during a query's snapshot.
-pub spec fn database_has(table: [SavedSearch]) -> Bool {
+// The table is every search, as it's read for this listing. It stands still during a turn, and
+// during a query's snapshot.
+pub spec fn database_has(table: [SavedSearch], listing_id: Int) -> Bool {
   every look_up(_, one, other) returned ids {
     every search in table {
       if passes_lookup(one, search.wanted) or passes_lookup(other, search.wanted) {
@@ -184,7 +187,9 @@ pub spec fn database_has(table: [SavedSearch]) -> Bool {
     }
   }
     and every look_up_audience(_, home) returned ids { finds_audience(ids, table, home) }
-    and every read_searches(_, ids) returned rows { are_rows_with_ids(rows, table, ids) }
+    and every read_searches(_, read_for, ids) returned rows {
+      if read_for == listing_id { are_rows_with_ids(rows, table, ids) }
+    }
 }
 
 // The least that `look_up_audience` has to find.
@@ -244,8 +249,14 @@ fn look_up_audience(edit tx: Tx, home: Home) -> List<Int> {
   candidates.search_ids else []
 }
 
-fn read_searches(edit tx: Tx, ids: [Int]) -> List<SavedSearch> {
-  tx.all<SavedSearch>("select * from {access.all_searches()} where id = any({ids})")
+fn read_searches(edit tx: Tx, listing_id: Int, ids: [Int]) -> List<SavedSearch> {
+  tx.all<SavedSearch>("""
+    select search.*, exists (
+      select 1 from {access.all_marks()}
+      where mark.buyer_id = search.buyer_id and mark.listing_id = {listing_id}
+        and mark.mark = 'dismissed') as has_dismissed
+    from {access.all_searches()} where id = any({ids})
+    """)
 }
 
 // This only narrows the field, by an index. `matching.fits` decides. It takes in every budget in

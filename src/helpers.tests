@@ -108,6 +108,24 @@ pub fn results_of(client: TestClient, query: Str = "") -> List<Int> {
   List.filled_by(reply.int_at("items.size"), i => reply.int_at("items.{i}.id"))
 }
 
+// A buyer whose one search asks for no rooms or features.
+pub fn buyer_up_to(name: Str, max_price: Int) -> TestClient {
+  client = buyer(name)
+  area = `[{"lat":51.4,"lng":-0.3},{"lat":51.4,"lng":0.1},{"lat":51.6,"lng":-0.1}]`
+  body = "\{\"name\":\"x\",\"max_price\":{max_price},\"area\":{area}}"
+  expect client.post("/searches", body).status() == 201
+  client
+}
+
+// The scene is given Ann, Bo and Al. His listing 1 is at 480,000, which only she can afford.
+pub fn with_one_home(scene: fn(TestClient, TestClient, TestClient)) {
+  with_server(() => {
+    (ann, bo, al) = (buyer_up_to("ann", 500_000), buyer_up_to("bo", 450_000), agent("al"))
+    expect list_home(al, 480_000) == 1
+    scene(ann, bo, al)
+  })
+}
+
 pub fn set_mark(client: TestClient, listing_id: Int, mark: Str) {
   reply = client.put("/marks/{listing_id}", json.object().put("mark", mark).finish())
   expect reply.status() == 200 and reply.text_at("mark") == mark

@@ -44,7 +44,7 @@ data Proposal is http.Query { price: Price }
 
 fn show_reach(agent: Agent, edit tx: Tx, id: Id<Listings>, proposal: Proposal) -> Reach {
   claim every table: List<SavedSearch> {
-    if succeeds and audience.database_has(table) {
+    if succeeds and audience.database_has(table, id.value) {
       any find_own_home(_, _, found_id) returned home {
         found_id == id and price_cut.is_reply(result, table, home, proposal.price)
       }
@@ -70,7 +70,7 @@ fn show_reach(agent: Agent, edit tx: Tx, id: Id<Listings>, proposal: Proposal) -
   Reach {
     from_price: cut.before.price,
     to_price: cut.after.price,
-    more_buyers: audience.count_buyers_gained(edit tx, cut),
+    more_buyers: audience.count_buyers_gained(edit tx, id.value, cut),
   }
 }
 

@@ -57,11 +57,14 @@ pub fn fits(home: Home, wanted: Criteria) -> Bool {
 
 // ## Who is told of a change
 
-pub data SavedSearch is Row { id: Int, buyer_id: Int, wanted: Criteria }
+// A search is read for one listing, and `has_dismissed` says whether its buyer has dismissed that.
+pub data SavedSearch is Row { id: Int, buyer_id: Int, has_dismissed: Bool, wanted: Criteria }
 
-// A buyer's results are the homes that fit any of their searches.
+// A buyer's results are the homes that fit any of their searches, and that they haven't dismissed.
 pub spec fn is_in_results(searches: [SavedSearch], buyer_id: Int, home: Home) -> Bool {
-  any search in searches { search.buyer_id == buyer_id and fits(home, search.wanted) }
+  any search in searches {
+    search.buyer_id == buyer_id and not search.has_dismissed and fits(home, search.wanted)
+  }
 }
 
 pub type Movement = entered | left
@@ -138,7 +141,7 @@ fn buyers_who_want(searches: [SavedSearch], home: Home) -> Set<Int> {
 
   var buyers = Set<Int>()
   for search in searches {
-    if fits(home, search.wanted) { buyers.add(search.buyer_id) }
+    if not search.has_dismissed and fits(home, search.wanted) { buyers.add(search.buyer_id) }
   }
 
   buyers
@@ -170,7 +173,8 @@ fn movements(before: Set<Int>, after: Set<Int>) -> Map<Int, Movement> {
 
 // ## Who is looking for a home
 
-// The buyers who have a search that the home fits in everything but price.
+// The buyers who have a search that the home fits in everything but price, and haven't dismissed
+// it.
 pub spec fn audience_of(searches: [SavedSearch], home: Home) -> SpecSet<Int> {
   claim every id: Int { result.has(id) == is_looking(searches, id, home) }
 
@@ -180,6 +184,7 @@ pub spec fn audience_of(searches: [SavedSearch], home: Home) -> SpecSet<Int> {
 pub spec fn is_looking(searches: [SavedSearch], buyer_id: Int, home: Home) -> Bool {
   any search in searches {
     search.buyer_id == buyer_id
+      and not search.has_dismissed
       and has_rooms_and_features(home, search.wanted)
       and area.encloses(search.wanted.area.value, home.location)
   }
@@ -232,4 +237,19 @@ pub proof fn a_price_cut_loses_nobody(
   require price <= home.price
 
   claim news_for(searches, buyer_id, home, Home { ..home, price }) != :left
+}
+
+pub proof fn a_dismissed_home_leaves_its_buyer_alone(
+  searches: [SavedSearch],
+  before: Home?,
+  after: Home,
+  buyer_id: Int,
+) {
+  require every search in searches {
+    if search.buyer_id == buyer_id { search.has_dismissed }
+  }
+
+  claim news_for(searches, buyer_id, before, after) is none
+  claim not buyers_gained(searches, before, after).has(buyer_id)
+  claim not audience_of(searches, after).has(buyer_id)
 }

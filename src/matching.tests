@@ -31,7 +31,7 @@ fn up_to(max_price: Price) -> Criteria {
 }
 
 fn search(buyer_id: Int, max_price: Price) -> SavedSearch {
-  SavedSearch { id: 0, buyer_id, wanted: up_to(max_price) }
+  SavedSearch { id: 0, buyer_id, has_dismissed: false, wanted: up_to(max_price) }
 }
 
 // Each search is in a batch of its own.

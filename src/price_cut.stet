@@ -136,6 +136,7 @@ spec fn are_alike(a: SavedSearch, b: SavedSearch) -> Bool {
 
 spec fn differ_only_in_budget(a: SavedSearch, b: SavedSearch) -> Bool {
   a.buyer_id == b.buyer_id
+    and a.has_dismissed == b.has_dismissed
     and a.wanted.min_bedrooms == b.wanted.min_bedrooms
     and a.wanted.min_bathrooms == b.wanted.min_bathrooms
     and identical(a.wanted.features, b.wanted.features)

@@ -39,7 +39,8 @@ fn list_results(buyer: Buyer, edit tx: Tx, wanted: Wanted) -> Page<Listing> {
 
   var items = List<Listing>(), last_read = wanted.after
   for _ in 0..max_batches {
-    // This only narrows the field. `matching.fits` decides.
+    // This leaves out dismissed homes. Otherwise it only narrows the field, and `matching.fits`
+    // decides.
     candidates = tx.all<Listing>("""
       select * from {access.listings_for_sale(buyer)}
       where listing.id > {last_read} and exists (
@@ -48,6 +49,9 @@ fn list_results(buyer: Buyer, edit tx: Tx, wanted: Wanted) -> Page<Listing> {
           and listing.price <= search.max_price
           and listing.bedrooms >= search.min_bedrooms
           and listing.bathrooms >= search.min_bathrooms)
+        and not exists (
+          select 1 from {access.own_marks(buyer)}
+          where mark.listing_id = listing.id and mark.mark = 'dismissed')
       order by listing.id limit {batch_size}
       """)
 
