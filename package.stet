@@ -8,6 +8,6 @@ limits src/main.stet
   // One file says which rows a statement can reach.
   only src/access may use server/tables
   only src/audience may use src/access.all_searches, src/access.all_inboxes
-  only src/audience may use src/access.all_marks, src/access.changes_to_add
-  only src/inbox, src/marks may use src/access.changes
+  only src/audience may use src/access.all_marks, src/access.all_alerts, src/access.changes_to_add
+  only src/alerts, src/inbox, src/marks may use src/access.changes
   nobody may use db.unchecked

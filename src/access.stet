@@ -200,7 +200,8 @@ pub fn all_marks() -> sql.Rows<Marks> { Marks.whole().shared().read_only() }
 
 // ## Inboxes
 
-// Every change to a listing, whether or not anyone was told. Its entries share this one copy.
+// Every change to a listing, whether or not anyone was told. Its entries and alerts share this
+// one copy. It may be an agent's draft, so package.stet says who may read these.
 pub type Changes {}
 
 Changes is tables.Shared { name = "change" }
@@ -226,3 +227,22 @@ pub fn inbox_to_clear(edit tx: Tx, buyer: Buyer) -> sql.Writable<InboxEntries> {
 pub fn all_inboxes(_turn: Turn) -> sql.Writable<InboxEntries, sql.Everyone> {
   InboxEntries.whole().shared()
 }
+
+// ## Alerts
+
+pub type Alerts {}
+
+Alerts is tables.OfMember {
+  name = "alert"
+  member_column = "buyer_id"
+}
+
+pub fn own_alerts(buyer: Buyer) -> sql.Rows<Alerts> { Alerts.readable(buyer.owner) }
+
+pub fn alerts_to_clear(edit tx: Tx, buyer: Buyer) -> sql.Writable<Alerts> {
+  hold_token(edit tx, buyer.identity)
+  Alerts.writable(buyer.owner)
+}
+
+// Every buyer's. package.stet lets only audience.stet call this.
+pub fn all_alerts(_turn: Turn) -> sql.Writable<Alerts, sql.Everyone> { Alerts.whole().shared() }

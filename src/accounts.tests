@@ -61,6 +61,7 @@ fn all_writes() -> List<Write> {
     Write { account: 2, method: "PATCH", route: "/searches/:id", body: search },
     Write { account: 2, method: "DELETE", route: "/searches/:id" },
     Write { account: 2, method: "DELETE", route: "/inbox" },
+    Write { account: 2, method: "DELETE", route: "/alerts" },
     Write { account: 2, method: "PUT", route: "/marks/:listing_id", body: `{"mark":"dismissed"}` },
     Write { account: 2, method: "DELETE", route: "/marks/:listing_id" },
     Write { account: 3, method: "POST", route: "/listings", body: listing },

@@ -136,5 +136,17 @@ pub Migrations is db.Schema {
         where status = 'for_sale'
         """,
     ),
+    db.step(
+      "create_alert",
+      """
+        create table alert (
+          buyer_id bigint not null references account,
+          change_id bigint not null references change,
+          kind text not null,
+          old_price bigint not null,
+          constraint one_alert_per_change primary key (buyer_id, change_id));
+        create index watchers_by_listing on mark (listing_id) where mark = 'watched'
+        """,
+    ),
   ]
 }

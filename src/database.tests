@@ -83,3 +83,12 @@ test "a home that's off the market can't be given a new mark" {
     expect refusal_of("insert into mark values (2, 1, 'watched')").contains("new_mark_is_for_sale")
   })
 }
+
+test "a buyer can't be given a second alert for one change" {
+  helpers.with_one_home((ann, _, al) => {
+    helpers.set_mark(ann, 1, "watched")
+    revise(al, 1, `{"price":1}`)
+    expect refusal_of("insert into alert select buyer_id, change_id, 'off_market', 2 from alert")
+      == "it already exists"
+  })
+}

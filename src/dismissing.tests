@@ -1,7 +1,8 @@
 // A home that a buyer has dismissed isn't shown to them, announced to them or counted for them.
 import server/scenarios
 import ./helpers {
-  agent, buyer_up_to, inbox_of, list_home, results_of, revise, set_mark, with_one_home, with_server,
+  agent, alerts_of, buyer_up_to, inbox_of, list_home, results_of, revise, set_mark, with_one_home,
+  with_server,
 }
 
 with scenarios
@@ -14,14 +15,14 @@ test "a dismissed home is out of the results and the inbox, until the mark is re
       revise(al, 1, patch)
     }
 
-    expect inbox_of(ann) == ["entered 1"]
+    expect inbox_of(ann) == ["entered 1"] and alerts_of(ann).is_empty()
 
     expect ann.delete("/marks/1").status() == 204
     expect results_of(ann) == [1] and inbox_of(ann) == ["entered 1"]
     expect ann.delete("/marks/1").status() == 404
 
     revise(al, 1, `{"status":"sold"}`)
-    expect inbox_of(ann) == ["entered 1", "left 1"]
+    expect inbox_of(ann) == ["entered 1", "left 1"] and alerts_of(ann).is_empty()
   })
 }
 

@@ -137,6 +137,11 @@ pub fn marks_of(client: TestClient, query: Str = "") -> List<Text> {
   fields_of(client, "/marks{query}", ["mark", "listing_id", "home.status", "home.price"])
 }
 
+// Each alert's kind, listing, old price and price, such as "price_cut 1 480000 470000".
+pub fn alerts_of(client: TestClient) -> List<Text> {
+  fields_of(client, "/alerts", ["kind", "listing_id", "old_price", "home.price"])
+}
+
 fn fields_of(client: TestClient, path: Str, fields: [Str]) -> List<Text> {
   reply = client.get(path)
   List.filled_by(reply.int_at("items.size"), i => {

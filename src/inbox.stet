@@ -12,9 +12,9 @@ pub fn add_routes(edit router: http.Router<Identity>) {
   router.change("DELETE /inbox", clear)
 }
 
-type Limit = Int where 1 <= it <= 100
+pub type Limit = Int where 1 <= it <= 100
 
-data Wanted is http.Query { after: Int = 0, limit: Limit = 100 }
+pub data Wanted is http.Query { after: Int = 0, limit: Limit = 100 }
 
 // `home` is the listing as that change left it.
 data Entry is Json, Row { number: Int, movement: Movement, at: Moment, listing_id: Int, home: Home }
@@ -35,7 +35,7 @@ fn collect(buyer: Buyer, wanted: Wanted) -> Entries {
   Entries { items, has_more }
 }
 
-data Collected is http.Query { through: Int }
+pub data Collected is http.Query { through: Int }
 
 // The buyer names the last entry that they have, so one that has come since isn't lost.
 fn clear(buyer: Buyer, edit tx: Tx, collected: Collected) {

@@ -12,6 +12,7 @@ import server/db { Db }
 import server/http
 import ./access { Identity, Role }
 import ./accounts
+import ./alerts
 import ./audience
 import ./database
 import ./inbox
@@ -35,6 +36,7 @@ fn add_routes(edit router: http.Router<Identity>) {
   results.add_routes(edit router)
   inbox.add_routes(edit router)
   marks.add_routes(edit router)
+  alerts.add_routes(edit router)
   router.health("/healthz", () => true)
 }
 

@@ -91,7 +91,11 @@ fn set_up_buyer(name: Str) -> Customer {
 
 test "each of the buyers' routes keeps them apart" {
   set_time_limit(5m)
-  access_test.run(with_server, set_up_buyer, [:untested("/listings/*"), :untested("/marks/*")])
+  access_test.run(with_server, set_up_buyer, [
+    :untested("/listings/*"),
+    :untested("/marks/*"),
+    :untested("/alerts"),
+  ])
 }
 
 // Any buyer may mark a home that's for sale. This one is sold, so only its watcher may reach it.
@@ -128,13 +132,14 @@ test "each of the agents' routes keeps them apart" {
     :untested("/results"),
     :untested("/inbox"),
     :untested("/marks/*"),
+    :untested("/alerts"),
   ])
 }
 
 test "only a buyer may use the buyers' routes" {
   with_server(() => {
     for client in [agent("al"), admin()] {
-      for path in ["/searches", "/searches/1", "/results", "/inbox", "/marks"] {
+      for path in ["/searches", "/searches/1", "/results", "/inbox", "/marks", "/alerts"] {
         expect client.get(path).status() == 403
       }
 
@@ -144,6 +149,7 @@ test "only a buyer may use the buyers' routes" {
       expect client.delete("/inbox?through=1").status() == 403
       expect client.put("/marks/1", `{"mark":"watched"}`).status() == 403
       expect client.delete("/marks/1").status() == 403
+      expect client.delete("/alerts?through=1").status() == 403
     }
   })
 }

@@ -1,0 +1,45 @@
+// Buyers collect the changes to the homes that they watch, as they do their inbox.
+import json { Json }
+import sql { Row }
+import server/db { Tx }
+import server/http
+import server/verbs { Verbs }
+import ./access { Buyer, Identity }
+import ./inbox { Collected, Wanted }
+import ./matching { Home, Price }
+import ./watching { AlertKind }
+
+pub fn add_routes(edit router: http.Router<Identity>) {
+  router.read("GET /alerts", collect)
+  router.change("DELETE /alerts", clear)
+}
+
+// `home` is the listing as that change left it.
+data Alert is Json, Row {
+  number: Int,
+  kind: AlertKind,
+  at: Moment,
+  listing_id: Int,
+  old_price: Price,
+  home: Home,
+}
+
+data Alerts is Json { items: List<Alert>, has_more: Bool }
+
+fn collect(buyer: Buyer, wanted: Wanted) -> Alerts {
+  var items = db.all<Alert>("""
+    select alert.change_id as number, alert.kind, alert.old_price, change.*
+    from {access.own_alerts(buyer)} join {access.changes()} on change.id = alert.change_id
+    where alert.change_id > {wanted.after}
+    order by alert.change_id limit {wanted.limit + 1}
+    """)
+
+  has_more = items.size > wanted.limit
+  items.truncate(wanted.limit)
+  Alerts { items, has_more }
+}
+
+fn clear(buyer: Buyer, edit tx: Tx, collected: Collected) {
+  alerts = access.alerts_to_clear(edit tx, buyer)
+  tx.execute("delete from {alerts} where change_id <= {collected.through}")
+}
