@@ -2,7 +2,9 @@
 // The world is small, so that searches and listings often meet, and meet at their limits.
 import json
 import server/scenarios { TestClient }
-import ./helpers { agent, buyer, inbox_of, onlookers, results_of, revise, with_rows }
+import ./helpers {
+  agent, alerts_of, buyer, inbox_of, marks_of, onlookers, results_of, revise, with_rows,
+}
 
 with scenarios
 
@@ -50,51 +52,87 @@ fn Wish.body(self) -> Text {
     """
 }
 
+fn House.status(self) -> Text {
+  if @is_for_sale { "for_sale" } else { "sold" }
+}
+
 fn House.body(self) -> Text {
-  status = if @is_for_sale { "for_sale" } else { "sold" }
   """
     \{"address":"x","price":{dollars(@price)},"bedrooms":{@bedrooms},"bathrooms":{@bathrooms},
-    "features":{json.encode(features(@has_pool))},"location":{point(@x, @y)},"status":"{status}"}
+    "features":{json.encode(features(@has_pool))},"location":{point(@x, @y)},"status":"{@status()}"}
     """
 }
+
+type Mark = watched | dismissed
 
 type Model {
   onlookers: Int,
   wishes: Map<Int, Wish> = Map(),
   houses: Map<Int, House> = Map(),
   inboxes: List<List<Text>> = [[], []],
+  alerts: List<List<Text>> = [[], []],
+  marks: Map<(Int, Int), Mark> = Map(),  // by buyer and house
+  shown: Map<Int, House> = Map(),        // what a mark shows of each house
+  last_asking_prices: Map<Int, Int> = Map(),
 }
 
-fn Model.wants(self, who: Int, house: House) -> Bool {
-  @wishes.any((_, wish) => wish.buyer == who and suits(house, wish))
+fn Model.has_dismissed(self, who: Int, id: Int) -> Bool { @marks.get((who, id)) == :dismissed }
+
+fn Model.wants(self, who: Int, id: Int, house: House) -> Bool {
+  not @has_dismissed(who, id) and @wishes.any((_, wish) => wish.buyer == who and suits(house, wish))
 }
 
-fn Model.audience(self, house: House) -> Int {
+fn Model.audience(self, id: Int, house: House) -> Int {
   @onlookers + [0, 1].count(who => {
-    @wishes.any((_, wish) => wish.buyer == who and suits_but_for_price(house, wish))
+    not @has_dismissed(who, id)
+      and @wishes.any((_, wish) => wish.buyer == who and suits_but_for_price(house, wish))
   })
+}
+
+fn alert_kind(before: House, after: House) -> Text? {
+  if before.is_for_sale != after.is_for_sale {
+    return if after.is_for_sale { "back_on_market" } else { "off_market" }
+  }
+
+  if not after.is_for_sale or after.price == before.price { return none }
+  if after.price < before.price { "price_cut" } else { "price_rise" }
 }
 
 fn Model.set_house(edit self, id: Int, house: House) {
   for who in 0..2 {
-    was_in = @houses.get(id) is some(before) and @wants(who, before)
-    if @wants(who, house) and not was_in { @inboxes[who].push("entered {id}") }
-    if was_in and not @wants(who, house) { @inboxes[who].push("left {id}") }
+    was_in = @houses.get(id) is some(before) and @wants(who, id, before)
+    if @wants(who, id, house) and not was_in { @inboxes[who].push("entered {id}") }
+    if was_in and not @wants(who, id, house) { @inboxes[who].push("left {id}") }
+    if @marks.get((who, id)) == :watched and alert_kind(@houses[id], house) is some(kind) {
+      @alerts[who].push("{kind} {id} {@last_asking_prices[id]} {dollars(house.price)}")
+    }
   }
 
+  was_for_sale = @houses.get(id) is some(before) and before.is_for_sale
+  if house.is_for_sale or was_for_sale { @shown[id] = house }
+  if house.is_for_sale { @last_asking_prices[id] = dollars(house.price) }
   @houses[id] = house
+}
+
+fn Model.marks_shown(self, who: Int) -> List<Text> {
+  @houses.keys().filter_map(id => {
+    mark = try @marks.get((who, id))
+    "{mark.name} {id} {@shown[id].status()} {dollars(@shown[id].price)}"
+  })
 }
 
 fn Model.expect_same(self, buyers: [TestClient], al: TestClient) {
   for who, client in buyers {
     expect inbox_of(client) == @inboxes[who]
-    expect results_of(client) == @houses.keys().filter(id => @wants(who, @houses[id]))
+    expect alerts_of(client) == @alerts[who]
+    expect marks_of(client) == @marks_shown(who)
+    expect results_of(client) == @houses.keys().filter(id => @wants(who, id, @houses[id]))
   }
 
   for id, house in @houses {
     cheapest = House { ..house, price: 0 }
-    gained = [0, 1].count(who => @wants(who, cheapest) and not @wants(who, house))
-    count = if house.is_for_sale and @audience(house) < 5 { "null" } else { "{gained}" }
+    gained = [0, 1].count(who => @wants(who, id, cheapest) and not @wants(who, id, house))
+    count = if house.is_for_sale and @audience(id, house) < 5 { "null" } else { "{gained}" }
     expect al.get("/listings/{id}/reach?price={dollars(0)}").json_at("more_buyers") == count
   }
 }
@@ -107,11 +145,16 @@ type Action =
   | list(House)
   | rewrite(Who, House)
   | reprice(Who, Small)
+  | mark(Marking)
+
+// With no mark, it's a removal.
+data Marking { buyer: Who, which: Who, mark: Mark? }
 
 type Wishes = List<Wish> where it.size <= 4
+type Markings = List<Marking> where it.size <= 3
 type Actions = List<Action> where it.size <= 10
 
-test "the server agrees with a plain model" (wishes: Wishes, actions: Actions) {
+test "the server agrees with a plain model" (wishes: Wishes, markings: Markings, actions: Actions) {
   set_time_limit(5m)
 
   // With three, a count takes both of the other buyers. With four, it takes either.
@@ -119,7 +162,8 @@ test "the server agrees with a plain model" (wishes: Wishes, actions: Actions) {
   with_rows([onlookers(model.onlookers)], () => {
     (buyers, al) = ([buyer("ann"), buyer("bo")], agent("al"))
     opening: List<Action> = [:list(House { price: 0 }), :list(House { price: 2 })]
-    for action in wishes.map(wish => Action.save(wish)) + opening + actions {
+    marking = markings.map(one => Action.mark(one))
+    for action in wishes.map(wish => Action.save(wish)) + opening + marking + actions {
       match action {
         :save(wish) => {
           model.wishes[buyers[wish.buyer].post("/searches", wish.body()).int_at("id")] = wish
@@ -142,6 +186,19 @@ test "the server agrees with a plain model" (wishes: Wishes, actions: Actions) {
         :reprice(which, price) => {
           revise(al, which + 1, House { price }.body())
           model.set_house(which + 1, House { price })
+        }
+        :mark(one) => {
+          (client, id) = (buyers[one.buyer], one.which + 1)
+          key: (Int, Int) = (one.buyer, id)
+          if one.mark is some(mark) {
+            may_mark = model.houses[id].is_for_sale or model.marks.has(key)
+            status = client.put("/marks/{id}", "\{\"mark\":\"{mark.name}\"}").status()
+            expect status == if may_mark { 200 } else { 404 }
+            if may_mark { model.marks[key] = mark }
+          } else {
+            had_mark = model.marks.swap_remove(key) is not none
+            expect client.delete("/marks/{id}").status() == if had_mark { 204 } else { 404 }
+          }
         }
       }
 
