@@ -1,4 +1,6 @@
-import server/scenarios
+import tasks
+import server/scenarios { set_peer, wait }
+import server/test_db
 import ./helpers {
   alerts_of, inbox_of, list_home, marks_of, results_of, revise, set_mark, with_one_home,
 }
@@ -103,5 +105,61 @@ test "alerts come in pages, and are cleared apart from the inbox and from other 
     expect ann.delete("/inbox?through=99").status() == 204 and alerts_of(ann).size == 2
     expect ann.delete("/alerts?through=99").status() == 204
     expect alerts_of(ann).is_empty() and alerts_of(bo).size == 2
+  })
+}
+
+// ## Races and failures
+
+test "edits that are sent at once give one alert for each new price, in order" {
+  with_one_home((ann, _, al) => {
+    set_mark(ann, 1, "watched")
+    _ = simulate(only: [], () => tasks.map([1, 2], price => revise(al, 1, "\{\"price\":{price}}")))
+    _ = tasks.map_index(3, _ => revise(al, 1, `{"price":3}`))
+    alerts = alerts_of(ann)
+    expect alerts == ["price_cut 1 480000 2", "price_cut 1 2 1", "price_rise 1 1 3"]
+      or alerts == ["price_cut 1 480000 1", "price_rise 1 1 2", "price_rise 1 2 3"]
+  })
+}
+
+test "whenever a mark is changed during a sale, it applies just if the sale is saved after it" {
+  set_time_limit(2m)
+  with_one_home((ann, bo, al) => {
+    (first, second) = each(("watched", "dismissed"), ("dismissed", "watched"))
+    set_mark(ann, 1, first)
+    set_peer("sql", :slow(100ms))
+
+    // Now neither has to open a connection.
+    _ = tasks.map_index(3, _ => set_mark(bo, 1, "watched"))
+    delay = 200ms * each(0..12)
+    (_, was_sold) = tasks.all(
+      () => {
+        wait(1100ms)
+        revise(al, 1, `{"status":"sold"}`)
+      },
+      () => {
+        wait(delay)
+        set_mark(ann, 1, second)
+        test_db.read_rows().count(row => row.table == "change") == 2  // This read takes no time.
+      },
+    )
+
+    told = if (if was_sold { first } else { second }) == "watched" { 1 } else { 0 }
+    expect alerts_of(ann).size == told and inbox_of(ann).size == 1 + told
+  })
+}
+
+test "whatever fails, a change and its alerts are saved together, and a retry adds none" {
+  set_time_limit(5m)
+  with_one_home((ann, _, al) => {
+    set_mark(ann, 1, "watched")
+    reply = simulate(() => al.patch("/listings/1", `{"price":470000}`))
+
+    // One statement, since a commit that was cut off may still be on its way.
+    saved = test_db.rows("select (select price from listing), count(*) from alert")
+    expect saved == [["470000", "1"]]
+      or (saved == [["480000", "0"]] and reply.end is not :status(200))
+
+    revise(al, 1, `{"price":470000}`)
+    expect alerts_of(ann) == ["price_cut 1 480000 470000"]
   })
 }

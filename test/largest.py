@@ -41,3 +41,12 @@ with running():
     call(agent, "PATCH", f"/listings/{listing}", HOME)
     for buyer in buyers:
         assert [entry["listing_id"] for entry in call(buyer, "GET", "/inbox")["items"]] == [listing]
+
+    for listing in range(501, 602):
+        call(buyer, "PUT", f"/marks/{listing}", {"mark": "watched"})
+        call(buyers[0], "PUT", f"/marks/{listing}", {"mark": "dismissed"})
+        call(agent, "PATCH", f"/listings/{listing}", {"price": 2})
+    for path in ["/marks", "/alerts"]:
+        items = call(buyer, "GET", path)["items"]
+        assert [item["listing_id"] for item in items] == list(range(501, 601))
+    assert [home["id"] for home in call(buyers[0], "GET", "/results")["items"]] == [602]

@@ -4,6 +4,8 @@
 Each buyer rebuilds their results from the inbox alone. A lost, repeated or reordered entry shows as
 a home that enters twice, leaves without having entered, or is wrong at the end. There are several
 agents, since one account's writes would wait for each other even without the turn.
+
+Another buyer watches every home, so each alert has to start from the price that the last one left.
 """
 import random
 import time
@@ -41,13 +43,38 @@ def follow(buyer, writers):
     assert call(buyer, "GET", "/inbox")["items"] == []
 
 
+def watch(buyer, writers):
+    prices, after, count = {}, 0, 0
+    while True:
+        was_finished = all(writer.done() for writer in writers)
+        page = call(buyer, "GET", f"/alerts?after={after}")
+        for alert in page["items"]:
+            before, price = prices.get(alert["listing_id"], HOME["price"]), alert["home"]["price"]
+            assert alert["old_price"] == before != price, alert
+            assert alert["kind"] == ("price_cut" if price < before else "price_rise"), alert
+            prices[alert["listing_id"]] = price
+            after, count = alert["number"], count + 1
+        call(buyer, "DELETE", f"/alerts?through={after}", port=PORT + 1)
+        if was_finished and not page["has_more"]:
+            break
+        time.sleep(0.02)
+
+    assert count > 20, "too little happened to show anything"
+    marks = call(buyer, "GET", "/marks")["items"]
+    assert prices == {mark["listing_id"]: mark["home"]["price"] for mark in marks}
+
+
 with running(PORT), running(PORT + 1), ThreadPoolExecutor(12) as pool:
     agents, buyers = [account("agent") for _ in range(5)], [account("buyer") for _ in range(3)]
     for budget, buyer in enumerate(buyers, start=2):
         for max_price in (1, budget):
             call(buyer, "POST", "/searches", {"name": "x", "max_price": max_price, "area": AREA})
     listings = [(agent, call(agent, "POST", "/listings", HOME)["id"]) for agent in agents]
+    watcher = account("buyer")
+    for _, listing in listings:
+        call(watcher, "PUT", f"/marks/{listing}", {"mark": "watched"})
 
     writers = [pool.submit(reprice, listings, seed) for seed in range(8)]
-    for task in writers + [pool.submit(follow, buyer, writers) for buyer in buyers]:
+    followers = [pool.submit(follow, buyer, writers) for buyer in buyers]
+    for task in writers + followers + [pool.submit(watch, watcher, writers)]:
         task.result()
