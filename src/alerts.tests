@@ -1,6 +1,7 @@
 import tasks
 import server/scenarios { set_peer, wait }
 import server/test_db
+import server/two_worlds
 import ./helpers {
   alerts_of, inbox_of, list_home, marks_of, results_of, revise, set_mark, with_one_home,
 }
@@ -105,6 +106,48 @@ test "alerts come in pages, and are cleared apart from the inbox and from other 
     expect ann.delete("/inbox?through=99").status() == 204 and alerts_of(ann).size == 2
     expect ann.delete("/alerts?through=99").status() == 204
     expect alerts_of(ann).is_empty() and alerts_of(bo).size == 2
+  })
+}
+
+// ## What stays hidden
+
+test "no route tells an agent that their home is watched" {
+  set_time_limit(5m)
+  two_worlds.run(helpers.with_five_onlookers, worlds => {
+    (ann, al) = (helpers.buyer_up_to("ann", 450_000), helpers.agent("al"))
+    id = list_home(al, 480_000)
+    _ = worlds.secretly(
+      owner: ann,
+      outsiders: [al],
+      () => ann.put("/marks/{id}", `{"mark":"watched"}`),
+    )
+
+    expect al.get("/listings/{id}/reach?price=450000").int_at("more_buyers") == 1
+    revise(al, id, `{"price":450000}`)
+  })
+}
+
+test "no route tells a watcher one draft from another, even once the home is back without it" {
+  set_time_limit(5m)
+  is_put_back = each(false, true)
+  two_worlds.run(helpers.with_server, worlds => {
+    (ann, al) = (helpers.buyer_up_to("ann", 500_000), helpers.agent("al"))
+    id = list_home(al, 480_000)
+    set_mark(ann, id, "watched")
+    revise(al, id, `{"status":"sold"}`)
+    _ = worlds.secretly_either(
+      owner: al,
+      outsiders: [ann],
+      () => al.patch("/listings/{id}", `{"price":300000,"status":"withdrawn"}`),
+      () => al.patch("/listings/{id}", `{"price":900000,"bedrooms":9}`),
+    )
+
+    expect al.get("/listings/{id}").int_at("price") != 480_000
+    for path in ["/marks", "/alerts", "/inbox", "/results"] { expect ann.get(path).status() == 200 }
+    set_mark(ann, id, "watched")
+    if is_put_back {
+      revise(al, id, `{"status":"for_sale","price":465000,"bedrooms":3}`)
+    }
   })
 }
 
