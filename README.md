@@ -2,7 +2,8 @@
 
 An HTTP service that runs matching in reverse. Buyers save searches, agents add and revise listings,
 and each change puts one entry in the inbox of each buyer whose results the home has entered or left.
-An agent can ask how many more buyers a price cut would reach. NOTES.md has the finer rules.
+A buyer can also watch a home, or dismiss it. An agent can ask how many more buyers a price cut would
+reach. NOTES.md has the finer rules.
 
 ## Running it
 
@@ -38,6 +39,18 @@ say where it listens, and HOSTS lists the names that it answers to.
 
 The count is `null` there because Ann is the only buyer looking, as "Asking about a cut" explains.
 
+Ann likes the home, so she watches it, and is alerted to the next cut:
+
+    api $BUYER /marks/1 -X PUT --json '{"mark": "watched"}'
+    # {"listing_id":1,"mark":"watched","home":{…}}
+    api $AGENT /listings/1 -X PATCH --json '{"price": 445000}'
+    api $BUYER /alerts
+    # {"items":[{"number":3,"kind":"price_cut","at":"…","listing_id":1,"old_price":450000,"home":{…}}],…}
+    api $BUYER '/alerts?through=3' -X DELETE
+
+A database from before there were marks carries on, with none. Stop its older copies of the server
+when you upgrade, since a change that one of those saves ignores marks.
+
 ## Routes
 
 | Who | Route | What it does |
@@ -49,6 +62,9 @@ The count is `null` there because Ann is the only buyer looking, as "Asking abou
 | Buyer | `GET /results` | The homes that fit any of their searches now, or just the one in `?search_id=` |
 | Buyer | `GET /inbox?after=NUMBER` | The entries after that one, oldest first. A `movement` is `entered` or `left` |
 | Buyer | `DELETE /inbox?through=NUMBER` | Clears that entry and the earlier ones |
+| Buyer | `PUT`, `DELETE /marks/:listing_id` | Sets their `mark` on a home to `watched` or `dismissed`, or removes it |
+| Buyer | `GET /marks` | Their marks by listing id, or just those of the kind in `?mark=` |
+| Buyer | `GET /alerts?after=NUMBER`, `DELETE /alerts?through=NUMBER` | As for the inbox, but of changes to the homes that they watch |
 | Agent | `POST /listings`, `GET /listings` | Adds a listing, or lists their own |
 | Agent | `GET`, `PATCH /listings/:id` | Shows or revises one. Its `status` is `for_sale`, `withdrawn` or `sold` |
 | Agent | `GET /listings/:id/reach?price=` | How many more buyers that price would reach, or `null` if fewer than five are looking |
@@ -58,6 +74,20 @@ A list has up to 100 `items`, or `?limit=`. While it has a `next`, pass that as 
 PATCH changes only the fields that it sends. A write that's retried within a day with the same
 `Idempotency-Key` header is done once, except that asking for a token always makes a new one.
 
+## Watching and dismissing
+
+A dismissed home is out of that buyer's results, gives them no entry or alert, and doesn't count them
+for a cut. A watched home gives them an alert for each of these changes, whether or not it fits a search:
+
+| `kind` | The change |
+|-|-|
+| `price_cut`, `price_rise` | It's for sale before and after, and the price fell or rose |
+| `off_market` | It was for sale, and is now sold or withdrawn |
+| `back_on_market` | It was sold or withdrawn, and is now for sale |
+
+`old_price` is the last price at which it was for sale before the change. While a home is off the
+market, a mark shows it as it was taken off, and only a buyer who has a mark on it can set one.
+
 ## Asking about a cut
 
 Both prices are rounded up to a multiple of 5,000, and `more_buyers` is how many buyers a cut between
@@ -65,8 +95,9 @@ those two would reach.
 
 `null` means that the count is withheld, and not that the cut would reach nobody. It's the answer to
 every question about a home that's for sale and has an audience of under five, even of nobody. The
-audience is the buyers who have a search that the home fits in everything but price, each counted
-once, whatever their budget. The agent isn't told its size. A home that's off the market counts 0.
+audience is the buyers who have a search that the home fits in everything but price, and haven't
+dismissed it. Each counts once, whatever their budget. The agent isn't told its size. A home that's
+off the market counts 0.
 
 **This doesn't hide every budget.** With five or more, counts show which bands of 5,000 hold budgets,
 though not whose. An agent who compares counts across edits or over time may still single one out.
@@ -87,18 +118,23 @@ However few are looking, the time that an edit takes may show a buyer's band (NO
   required feature, and passes the area test.
 - A change has one piece of news for a buyer at most: `entered` if the home now fits one of their
   searches and fitted none, `left` if it's the other way round, and otherwise nothing.
+- A buyer whose searches are read as having dismissed a home has no news of it, and is in neither its
+  audience nor its count. Reading that from their mark is only tested.
 - No home enters the results of a buyer who can't afford it, or while it's off the market. Changing
   only the address tells nobody anything, and a price cut loses nobody.
 - Each home on a page of results fits one of the searches that were read for it. That those are the
-  buyer's own, and that no home is left out, is only tested.
+  buyer's own, and that just the dismissed homes are left out, is only tested.
 
-**Announcing** (src/publishing.stet, src/audience.stet, src/main.stet)
+**Announcing** (src/publishing.stet, src/audience.stet, src/watching.stet, src/main.stet)
 
 - Only two functions can call `access.listings_to_change`, which is how a statement gets to write
   listings. If either succeeds, it has announced one change: the new home that it was given, or from the
   one that it read to the one that it returns. That a revision is the one asked for is only tested.
 - The news that's handed on to be saved is what testing every saved search would give, although only
   some are looked up, and those in batches. Saving it as entries is only tested.
+- The statement that alerts a listing's watchers is sent once for a change of one of the four kinds,
+  with that kind and the same number as the entries, and never for any other change. Finding the
+  watchers and the old price, and saving the alerts, is only tested.
 
 **The count for a cut** (src/price_cut.stet, src/audience.stet, src/listings.stet)
 
@@ -115,9 +151,9 @@ However few are looking, the time that an edit takes may show a buyer's band (NO
 
 A proof can't see what SQL does. So the claims about the news and the count assume that one lookup
 finds each search whose box and budget cover the home, that the other finds each whose box, rooms and
-features suit it, that reading by id returns those rows, and that the searches stand still meanwhile.
-`database_has` in src/audience.stet says that exactly. No claim says that a request won't panic or
-run out of time.
+features suit it, that reading by id returns those rows, and that the searches and marks stand still
+meanwhile. `database_has` in src/audience.stet says that exactly. No claim says that a request won't
+panic or run out of time.
 
 ## What's checked as it runs
 
@@ -127,15 +163,17 @@ refuses to commit any of these:
 - A listing that differs from its last announced change, or has none. This doesn't check the entries.
 - The deletion of a listing.
 - A search whose box leaves out a corner of its area.
-- A second entry for one buyer and one change.
+- A second entry, or a second alert, for one buyer and one change.
+- A second mark for one buyer and one listing, or a new one on a home that's off the market.
 
 ## What's only tested
 
 - Everything in SQL, including what those proofs assume, and reading and writing JSON. The whole
   server is compared with a plain model of the spec, and tried with homes on the corners of
   street-sized areas around the world.
-- That no entry is lost, repeated or out of order through crashes, retries and races, including
-  between two real copies.
+- That no entry or alert is lost, repeated or out of order through crashes, retries and races,
+  including between two real copies, and that a mark applies to just the changes saved after it.
+- That no route shows a buyer an edit to a home that stays off the market.
 - That each person reaches only their own data, and that an agent's other replies show nothing of a
   buyer.
 - That an agent's requests make the same trips to the database wherever a budget is in its band, and
@@ -148,12 +186,15 @@ refuses to commit any of these:
 ## Size
 
 Measured by hand on four cores, with 200,000 searches and 300,000 listings: a change that about 150
-searches cover takes 7 ms, and one that enters 100,000 buyers' results takes 2 s. Changes to listings
-and searches take turns, so that made about 120 a second, and more copies don't raise it. The server
-peaked at 180 MB. Adding the database's checks to that many rows took 4 s, once, at startup.
+searches cover takes 7 ms, and one that enters 100,000 buyers' results takes 2 s. Changes to listings,
+searches and marks take turns, so that made about 120 a second, and more copies don't raise it. The
+server peaked at 180 MB. Adding the database's checks to that many rows took 4 s, once, at startup.
 
 Asking about a cut takes 5 ms where 150 searches cover the home. Where a million do, it takes 1 s to
 find that five are looking, and up to 6 s in all.
+
+Alerting 100,000 watchers adds about 2 s to a change. For a buyer with 100,000 marks, a page of them
+takes 3 to 20 ms, and a page of results that has to pass them all takes 0.3 s.
 
 A change that enters a million buyers' results takes 21 s. A request has 30 s, so a home that many
 more than that want can't be listed or marked sold. Keep Postgres's statistics fresh after a bulk
