@@ -54,8 +54,10 @@ pub fn encloses(corners: [Point], point: Point) -> Bool {
   for i, to in corners {
     invariant from.place() == corner_at(corners, i - 1)
 
-    // The edges so far have been counted, and the point is on none of them.
+    // The edges so far have been counted.
     invariant winding == winding_after(corners, point.place(), i)
+
+    // The point is on none of them.
     invariant every j in 0..i {
       not touches(corner_at(corners, j - 1), corner_at(corners, j), point.place())
     }

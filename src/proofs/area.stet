@@ -113,7 +113,7 @@ proof fn one_edge_balances(a: Place, b: Place, start: Place, end: Place) {
     b: turn(start, end, b),
   }
 
-  lines_meet(a, b, start, end, end.lat)
+  lines_meet(a, b, start, end, end.lat)  // This ties the edge's sides to the walk's.
   turn_of_level_pair(a, b, start)
   if start.lat == end.lat {
     level_walk_balances(a, b, start, end, side)
