@@ -1,5 +1,12 @@
 # Notes
 
+## Open questions for the owner
+- **Should a price history have the prices in an agent's drafts?** The ticket asks for each new price,
+  but rule 13 hides edits to a listing that stays off the market. The rule was kept, so it doesn't.
+- **Should it have a price that's set by the change that takes the home off the market?** It does,
+  since that's no draft: entries, alerts and marks show it. But the home may never have been for sale at
+  that price, and once it's back, every buyer can read it.
+
 ## Rules that must always hold
 1. I'm told of every home that enters or leaves my results when its listing changes, even if the
    server crashes or others are writing at the same time.
@@ -34,6 +41,10 @@
     I'm not counted for it.
 13. No buyer sees an edit that I make while my listing stays off the market, until I put it back with
     that edit in it.
+14. A home's price history is in order, and while the home is for sale, it ends at the price that it
+    has now. Two items in a row never have the same price.
+15. Reading a price history changes nothing, and shows me nothing of any other buyer. It's the same for
+    every buyer who may ask.
 
 ## Other rules
 - A match is the buyer's, not a search's. A home that leaves one of their searches and enters another,
@@ -69,6 +80,10 @@
 - An alert shows the listing as that change left it, and has the `number` and `at` of any entry for the
   same change. Its `old_price` is the last price at which the home was for sale before. It stays until
   the buyer clears their alerts, which leaves the inbox alone, as clearing that does the alerts.
+- A price history leaves out drafts. A price that's drafted and then put on the market has the `number`
+  and `at` of the change that put it there, and adds nothing if it's the last item's price. So a listing
+  that's added off the market starts at the price at which it's first for sale.
+- A history is in the order of its numbers. Its `?after=` may be any number, not just an item's.
 - Asking about a price above the listing's gets 400, whatever its audience. A cut to a home that's off
   the market counts 0, and reads no searches.
 - A page of results ends early once it has read 10,000 nearby homes. It may then be short or empty,
