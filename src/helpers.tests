@@ -142,6 +142,11 @@ pub fn alerts_of(client: TestClient) -> List<Text> {
   fields_of(client, "/alerts", ["kind", "listing_id", "old_price", "home.price"])
 }
 
+pub fn prices_of(client: TestClient, listing_id: Int, query: Str = "") -> List<Int> {
+  reply = client.get("/homes/{listing_id}/prices{query}")
+  List.filled_by(reply.int_at("items.size"), i => reply.int_at("items.{i}.price"))
+}
+
 fn fields_of(client: TestClient, path: Str, fields: [Str]) -> List<Text> {
   reply = client.get(path)
   List.filled_by(reply.int_at("items.size"), i => {

@@ -18,6 +18,7 @@ import ./database
 import ./inbox
 import ./listings
 import ./marks
+import ./prices
 import ./publishing
 import ./results
 import ./searches
@@ -37,6 +38,7 @@ fn add_routes(edit router: http.Router<Identity>) {
   inbox.add_routes(edit router)
   marks.add_routes(edit router)
   alerts.add_routes(edit router)
+  prices.add_routes(edit router)
   router.health("/healthz", () => true)
 }
 

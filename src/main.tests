@@ -92,6 +92,7 @@ fn set_up_buyer(name: Str) -> Customer {
 test "each of the buyers' routes keeps them apart" {
   set_time_limit(5m)
   access_test.run(with_server, set_up_buyer, [
+    :shared_input("GET /homes/:listing_id/prices", "listing_id"),  // These homes are for sale.
     :untested("/listings/*"),
     :untested("/marks/*"),
     :untested("/alerts"),
@@ -133,6 +134,7 @@ test "each of the agents' routes keeps them apart" {
     :untested("/inbox"),
     :untested("/marks/*"),
     :untested("/alerts"),
+    :untested("/homes/*"),
   ])
 }
 

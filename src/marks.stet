@@ -49,16 +49,19 @@ fn list_marks(buyer: Buyer, filter: Filter, paging: owned.Wanted<100>) -> Page<M
   db.page<MarkedHome>(homes, "listing_id", paging.page())
 }
 
+// This also decides who may read the home's price history.
+pub fn may_mark(edit tx: Tx, buyer: Buyer, listing_id: Id<Listings>) -> Bool {
+  row.required(tx.one<Bool>("""
+    select exists (select 1 from {access.listings_for_sale(buyer)} where id = {listing_id})
+      or exists (select 1 from {access.own_marks(buyer)} where listing_id = {listing_id})
+    """))
+}
+
 data NewMark is Json { mark: Mark }
 
 fn mark_home(buyer: Buyer, edit tx: Tx, listing_id: Id<Listings>, new: NewMark) -> MarkedHome {
   marks = access.marks_to_change(buyer, access.take_turn(edit tx, buyer.identity))
-  may_mark = row.required(tx.one<Bool>("""
-    select exists (select 1 from {access.listings_for_sale(buyer)} where id = {listing_id})
-      or exists (select 1 from {marks} where listing_id = {listing_id})
-    """))
-
-  if not may_mark { fail error.not_found() }
+  if not may_mark(edit tx, buyer, listing_id) { fail error.not_found() }
 
   tx.execute("""
     insert into {marks} (listing_id, mark) values ({listing_id}, {new.mark})
