@@ -3,7 +3,7 @@
 import json
 import server/scenarios { TestClient }
 import ./helpers {
-  agent, alerts_of, buyer, inbox_of, marks_of, onlookers, results_of, revise, with_rows,
+  agent, alerts_of, buyer, inbox_of, marks_of, onlookers, prices_of, results_of, revise, with_rows,
 }
 
 with scenarios
@@ -65,6 +65,8 @@ fn House.body(self) -> Text {
 
 type Mark = watched | dismissed
 
+data PastPrice { number: Int, price: Int }
+
 type Model {
   onlookers: Int,
   wishes: Map<Int, Wish> = Map(),
@@ -74,6 +76,8 @@ type Model {
   marks: Map<(Int, Int), Mark> = Map(),  // by buyer and house
   shown: Map<Int, House> = Map(),        // what a mark shows of each house
   last_asking_prices: Map<Int, Int> = Map(),
+  change_count: Int = 0,
+  histories: Map<Int, List<PastPrice>> = Map(),
 }
 
 fn Model.has_dismissed(self, who: Int, id: Int) -> Bool { @marks.get((who, id)) == :dismissed }
@@ -109,7 +113,16 @@ fn Model.set_house(edit self, id: Int, house: House) {
   }
 
   was_for_sale = @houses.get(id) is some(before) and before.is_for_sale
-  if house.is_for_sale or was_for_sale { @shown[id] = house }
+  @change_count += 1
+  if house.is_for_sale or was_for_sale {
+    if @shown.get(id)?.price != house.price {
+      past = PastPrice { number: @change_count, price: dollars(house.price) }
+      @histories.get_or_insert(id, []).push(past)
+    }
+
+    @shown[id] = house
+  }
+
   if house.is_for_sale { @last_asking_prices[id] = dollars(house.price) }
   @houses[id] = house
 }
@@ -127,6 +140,13 @@ fn Model.expect_same(self, buyers: [TestClient], al: TestClient) {
     expect alerts_of(client) == @alerts[who]
     expect marks_of(client) == @marks_shown(who)
     expect results_of(client) == @houses.keys().filter(id => @wants(who, id, @houses[id]))
+    for id, house in @houses {
+      if house.is_for_sale or @marks.has((who, id)) {
+        expect prices_of(client, id) == @histories[id].map(past => past.price)
+      } else {
+        expect client.get("/homes/{id}/prices").status() == 404
+      }
+    }
   }
 
   for id, house in @houses {
@@ -203,6 +223,40 @@ test "the server agrees with a plain model" (wishes: Wishes, markings: Markings,
       }
 
       model.expect_same(buyers, al)
+    }
+  })
+}
+
+data Edit { price: Small, is_for_sale: Bool }
+type Edits = List<Edit> where it.size <= 10
+
+test "every page of a history agrees with the model" (edits: Edits, last_price: Small) {
+  set_time_limit(5m)
+  var model = Model { onlookers: 0 }
+  helpers.with_server(() => {
+    (ann, al) = (buyer("ann"), agent("al"))
+    houses = edits.map(one => House { price: one.price, is_for_sale: one.is_for_sale })
+    for index, house in houses + [House { price: last_price }] {
+      if index == 0 {
+        expect al.post("/listings", house.body()).int_at("id") == 1
+      } else {
+        revise(al, 1, house.body())
+      }
+
+      model.set_house(1, house)
+    }
+
+    for after in -1..=model.change_count + 1 {
+      rest = model.histories[1].filter(past => past.number > after)
+      reply = ann.get("/homes/1/prices?limit=2&after={after}")
+      page = List.filled_by(reply.int_at("items.size"), i => {
+        PastPrice {
+          number: reply.int_at("items.{i}.number"),
+          price: reply.int_at("items.{i}.price"),
+        }
+      })
+
+      expect page == rest.first_items(2) and reply.json_at("has_more") == "{rest.size > 2}"
     }
   })
 }
