@@ -144,9 +144,11 @@ test "no route tells a watcher one draft from another, even once the home is bac
 
     expect al.get("/listings/{id}").int_at("price") != 480_000
     for path in ["/marks", "/alerts", "/inbox", "/results"] { expect ann.get(path).status() == 200 }
+    expect helpers.prices_of(ann, id) == [480_000]
     set_mark(ann, id, "watched")
     if is_put_back {
       revise(al, id, `{"status":"for_sale","price":465000,"bedrooms":3}`)
+      expect helpers.prices_of(ann, id) == [480_000, 465_000]
     }
   })
 }

@@ -1,4 +1,7 @@
-import server/scenarios { anonymous }
+import tasks
+import server/scenarios { anonymous, set_peer, wait }
+import server/test_db
+import server/two_worlds
 import ./helpers {
   admin, alerts_of, buyer, inbox_of, list_home, marks_of, prices_of, revise, set_mark,
   with_one_home,
@@ -160,5 +163,64 @@ test "a listing that's added off the market starts at the price at which it's fi
     revise(al, id, "\{\"status\":\"for_sale\",\"price\":{price}}")
     expect prices_of(ann, id) == [price]
     expect ann.get("/homes/{id}/prices").int_at("items.0.number") == 3
+  })
+}
+
+// ## What stays hidden
+
+test "reading a history changes no row" {
+  with_one_home((ann, bo, al) => {
+    set_mark(ann, 1, "watched")
+    revise(al, 1, `{"price":470000}`)
+    before = test_db.read_rows()
+    for client in [ann, bo] { expect prices_of(client, 1) == [480_000, 470_000] }
+    expect test_db.read_rows() == before
+  })
+}
+
+// Searches are numbered in one series, so a new one's id does show that others have been saved.
+test "a history shows nothing of another buyer's mark or search" {
+  set_time_limit(5m)
+  is_marking = each(true, false)
+  two_worlds.run(
+    helpers.with_server,
+    worlds => {
+      (ann, bo, al) = (buyer("ann"), buyer("bo"), helpers.agent("al"))
+      id = list_home(al, 480_000)
+      _ = worlds.secretly(owner: ann, outsiders: [bo], () => {
+        if is_marking { return ann.put("/marks/{id}", `{"mark":"watched"}`) }
+        ann.post("/searches", helpers.search_body(ann, 450_000))
+      })
+
+      revise(al, id, `{"price":450000}`)
+      expect prices_of(bo, id) == [480_000, 450_000]
+    },
+    except: ["POST /searches"],
+  )
+}
+
+// ## Races
+
+test "whenever a history is read during a sale, a buyer with no mark doesn't see the sale's price" {
+  set_time_limit(2m)
+  with_one_home((ann, bo, al) => {
+    set_peer("sql", :slow(100ms))
+
+    // Now neither has to open a connection.
+    _ = tasks.map_index(3, _ => set_mark(ann, 1, "watched"))
+    delay = 100ms * each(0..24)
+    (_, reply) = tasks.all(
+      () => revise(al, 1, `{"status":"sold","price":470000}`),
+      () => {
+        wait(delay)
+        bo.get(history)
+      },
+    )
+
+    expect reply.status() == 404 or reply.int_at("items.size") == 1
+
+    // The delays span the sale.
+    if delay == 0ms { expect reply.status() == 200 }
+    if delay == 2300ms { expect reply.status() == 404 }
   })
 }

@@ -50,3 +50,12 @@ with running():
         items = call(buyer, "GET", path)["items"]
         assert [item["listing_id"] for item in items] == list(range(501, 601))
     assert [home["id"] for home in call(buyers[0], "GET", "/results")["items"]] == [602]
+
+    prices = [TOP_PRICE - cut for cut in range(101)]
+    for price in prices:
+        call(agent, "PATCH", "/listings/1", {"price": price})
+    first = call(buyer, "GET", "/homes/1/prices")
+    rest = call(buyer, "GET", f"/homes/1/prices?after={first['items'][-1]['number']}")
+    assert len(first["items"]) == 100 and first["has_more"] and not rest["has_more"]
+    assert [item["price"] for item in first["items"] + rest["items"]] == [1] + prices
+    assert call(buyer, "GET", f"/homes/1/prices?after={2**63 - 1}")["items"] == []

@@ -6,6 +6,7 @@ a home that enters twice, leaves without having entered, or is wrong at the end.
 agents, since one account's writes would wait for each other even without the turn.
 
 Another buyer watches every home, so each alert has to start from the price that the last one left.
+One more follows each home's price history, which has to agree with those alerts.
 """
 import random
 import time
@@ -44,7 +45,7 @@ def follow(buyer, writers):
 
 
 def watch(buyer, writers):
-    prices, after, count = {}, 0, 0
+    prices, after, alerts = {}, 0, []
     while True:
         was_finished = all(writer.done() for writer in writers)
         page = call(buyer, "GET", f"/alerts?after={after}")
@@ -53,15 +54,31 @@ def watch(buyer, writers):
             assert alert["old_price"] == before != price, alert
             assert alert["kind"] == ("price_cut" if price < before else "price_rise"), alert
             prices[alert["listing_id"]] = price
-            after, count = alert["number"], count + 1
+            after = alert["number"]
+            alerts.append(alert)
         call(buyer, "DELETE", f"/alerts?through={after}", port=PORT + 1)
         if was_finished and not page["has_more"]:
             break
         time.sleep(0.02)
 
-    assert count > 20, "too little happened to show anything"
+    assert len(alerts) > 20, "too little happened to show anything"
     marks = call(buyer, "GET", "/marks")["items"]
     assert prices == {mark["listing_id"]: mark["home"]["price"] for mark in marks}
+    return alerts
+
+
+def follow_prices(buyer, listings, writers):
+    histories = {listing: [] for _, listing in listings}
+    while True:
+        is_complete = all(writer.done() for writer in writers)
+        for listing, history in histories.items():
+            after = history[-1]["number"] if history else 0
+            page = call(buyer, "GET", f"/homes/{listing}/prices?after={after}", port=PORT + 1)
+            history += page["items"]
+            is_complete = is_complete and not page["has_more"]
+        if is_complete:
+            return histories
+        time.sleep(0.1)
 
 
 with running(PORT), running(PORT + 1), ThreadPoolExecutor(12) as pool:
@@ -70,11 +87,21 @@ with running(PORT), running(PORT + 1), ThreadPoolExecutor(12) as pool:
         for max_price in (1, budget):
             call(buyer, "POST", "/searches", {"name": "x", "max_price": max_price, "area": AREA})
     listings = [(agent, call(agent, "POST", "/listings", HOME)["id"]) for agent in agents]
-    watcher = account("buyer")
+    watcher, reader = account("buyer"), account("buyer")
     for _, listing in listings:
         call(watcher, "PUT", f"/marks/{listing}", {"mark": "watched"})
 
     writers = [pool.submit(reprice, listings, seed) for seed in range(8)]
     followers = [pool.submit(follow, buyer, writers) for buyer in buyers]
-    for task in writers + followers + [pool.submit(watch, watcher, writers)]:
+    watching = pool.submit(watch, watcher, writers)
+    histories = follow_prices(reader, listings, writers)
+    for task in writers + followers:
         task.result()
+
+    for listing, history in histories.items():
+        assert history[0]["price"] == HOME["price"]
+        assert history[1:] == [
+            {"number": alert["number"], "at": alert["at"], "price": alert["home"]["price"]}
+            for alert in watching.result()
+            if alert["listing_id"] == listing
+        ]
