@@ -2,8 +2,8 @@
 
 An HTTP service that runs matching in reverse. Buyers save searches, agents add and revise listings,
 and each change puts one entry in the inbox of each buyer whose results the home has entered or left.
-A buyer can also watch a home, or dismiss it. An agent can ask how many more buyers a price cut would
-reach. NOTES.md has the finer rules.
+A buyer can also watch a home, dismiss it, or read its price history. An agent can ask how many more
+buyers a price cut would reach. NOTES.md has the finer rules.
 
 ## Running it
 
@@ -48,6 +48,12 @@ Ann likes the home, so she watches it, and is alerted to the next cut:
     # {"items":[{"number":3,"kind":"price_cut","at":"…","listing_id":1,"old_price":450000,"home":{…}}],…}
     api $BUYER '/alerts?through=3' -X DELETE
 
+Before she makes an offer, she reads its price history, which goes back to before she watched it:
+
+    api $BUYER /homes/1/prices
+    # {"items":[{"number":1,"at":"…","price":480000},{"number":2,"at":"…","price":450000},
+    #   {"number":3,"at":"…","price":445000}],"has_more":false}
+
 A database from before there were marks carries on, with none. Stop its older copies of the server
 when you upgrade, since a change that one of those saves ignores marks.
 
@@ -65,6 +71,7 @@ when you upgrade, since a change that one of those saves ignores marks.
 | Buyer | `PUT`, `DELETE /marks/:listing_id` | Sets their `mark` on a home to `watched` or `dismissed`, or removes it |
 | Buyer | `GET /marks` | Their marks by listing id, or just those of the kind in `?mark=` |
 | Buyer | `GET /alerts?after=NUMBER`, `DELETE /alerts?through=NUMBER` | As for the inbox, but of changes to the homes that they watch |
+| Buyer | `GET /homes/:listing_id/prices?after=NUMBER` | The home's first price and each new one, oldest first, in pages like the inbox's |
 | Agent | `POST /listings`, `GET /listings` | Adds a listing, or lists their own |
 | Agent | `GET`, `PATCH /listings/:id` | Shows or revises one. Its `status` is `for_sale`, `withdrawn` or `sold` |
 | Agent | `GET /listings/:id/reach?price=` | How many more buyers that price would reach, or `null` if fewer than five are looking |
@@ -87,6 +94,15 @@ for a cut. A watched home gives them an alert for each of these changes, whether
 
 `old_price` is the last price at which it was for sale before the change. While a home is off the
 market, a mark shows it as it was taken off, and only a buyer who has a mark on it can set one.
+
+## Price history
+
+A buyer may read the history of any home that they could mark: one that's for sale, or that they have a
+mark on. Any other gets 404. An item has the `number` and `at` of the change that brought its price in,
+as any entry or alert from that change does. Listings from before this feature have their history too.
+
+An edit to a listing that stays off the market is the agent's draft, and isn't in the history. A drafted
+price only appears if the home is put on the market at that price, and it dates from then.
 
 ## Asking about a cut
 
@@ -149,6 +165,11 @@ However few are looking, the time that an edit takes may show a buyer's band (NO
   valid price, the request is only refused if the listing can't be found, the price is a rise, or
   reading the searches fails. No proof covers how long a reply takes.
 
+**Price history** (src/prices.stet)
+
+- The route only reads a home's prices once the test of whether that buyer could mark that home has
+  said yes. That test and the history's contents are SQL, and are only tested.
+
 A proof can't see what SQL does. So the claims about the news and the count assume that one lookup
 finds each search whose box and budget cover the home, that the other finds each whose box, rooms and
 features suit it, that reading by id returns those rows, and that the searches and marks stand still
@@ -174,6 +195,9 @@ refuses to commit any of these:
 - That no entry or alert is lost, repeated or out of order through crashes, retries and races,
   including between two real copies, and that a mark applies to just the changes saved after it.
 - That no route shows a buyer an edit to a home that stays off the market.
+- That a price history is in order, has no price twice in a row, ends at the price of a home that's
+  for sale, and agrees with entries and alerts, however it's paged. That reading it changes nothing, and
+  shows nothing of another buyer.
 - That each person reaches only their own data, and that an agent's other replies show nothing of a
   buyer.
 - That an agent's requests make the same trips to the database wherever a budget is in its band, and
@@ -195,6 +219,9 @@ find that five are looking, and up to 6 s in all.
 
 Alerting 100,000 watchers adds about 2 s to a change. For a buyer with 100,000 marks, a page of them
 takes 3 to 20 ms, and a page of results that has to pass them all takes 0.3 s.
+
+A page of a price history takes 2 ms among 3 million changes. It has to pass the edits that add no item,
+including drafts, so for a home with a million edits it takes up to 1.7 s.
 
 A change that enters a million buyers' results takes 21 s. A request has 30 s, so a home that many
 more than that want can't be listed or marked sold. Keep Postgres's statistics fresh after a bulk
