@@ -121,60 +121,60 @@ However few are looking, the time that an edit takes may show a buyer's band (NO
 
 ## What's proved
 
+The proofs cover what the program decides, and not what Postgres finds or saves. So they share two gaps:
+
+- They assume that the database finds the searches that might fit a home, says rightly who has
+  dismissed it, and keeps both still while a change or a question is worked out. That's only tested.
+  `database_has` in src/audience.stet has the exact assumption.
+- They say what a request does if it succeeds. It may still fail, panic or run out of time.
+
 **Areas** (src/area.stet, src/area_meaning.stet)
 
-- For any outline, a point passes the area test just when it's on the outline, or a straight walk to
-  it from anywhere beyond the area's box crosses the outline more often one way than the other.
-- The box that an area is looked up by, in floats, has every point that passes the test. Turning a
-  point into floats and back doesn't move it. What Postgres does with those floats is only tested.
+- A home is in an area just when it's on the outline or enclosed by it, however tangled that is.
+  Enclosed means that a straight walk to it from far away crosses the outline more often one way than
+  the other.
+- The rectangle that's used to look an area up leaves out none of the area.
+- Turning a location into the numbers that are stored, and back, doesn't move it.
 
 **Matching** (src/matching.stet, src/results.stet)
 
-- A home fits a search just when it's for sale, within the price limit, has the rooms and every
-  required feature, and passes the area test.
-- A change has one piece of news for a buyer at most: `entered` if the home now fits one of their
-  searches and fitted none, `left` if it's the other way round, and otherwise nothing.
-- A buyer whose searches are read as having dismissed a home has no news of it, and is in neither its
-  audience nor its count. Reading that from their mark is only tested.
+- A home fits a search just when it's for sale, is within the price limit, has the rooms and every
+  required feature, and is in the area.
+- A change calls for one inbox entry for a buyer at most: `entered` if the home now fits one of their
+  searches and fitted none, `left` if it's the other way round, and otherwise none.
+- A buyer who has dismissed a home is due no entry for it, and is in neither its audience nor its count.
 - No home enters the results of a buyer who can't afford it, or while it's off the market. Changing
-  only the address tells nobody anything, and a price cut loses nobody.
-- Each home on a page of results fits one of the searches that were read for it. That those are the
-  buyer's own, and that just the dismissed homes are left out, is only tested.
+  only the address calls for no entry, and a price cut alone never calls for a `left`.
+- Each home on a page of results fits one of the searches that were read for that page. It's only
+  tested that those are the buyer's own, that no home is missing, and that dismissed homes are left out.
 
-**Announcing** (src/publishing.stet, src/audience.stet, src/watching.stet, src/main.stet)
+**Telling buyers of a change** (src/publishing.stet, src/audience.stet, src/watching.stet, src/main.stet)
 
-- Only two functions can call `access.listings_to_change`, which is how a statement gets to write
-  listings. If either succeeds, it has announced one change: the new home that it was given, or from the
-  one that it read to the one that it returns. That a revision is the one asked for is only tested.
-- The news that's handed on to be saved is what testing every saved search would give, although only
-  some are looked up, and those in batches. Saving it as entries is only tested.
-- The statement that alerts a listing's watchers is sent once for a change of one of the four kinds,
-  with that kind and the same number as the entries, and never for any other change. Finding the
-  watchers and the old price, and saving the alerts, is only tested.
+- No route can add or revise a listing without working out, once, whom to tell. That a revision is the
+  one that the agent asked for is only tested.
+- The entries that are worked out are those that testing every saved search would give, although only
+  some searches are read. Saving the entries is only tested.
+- For a change of one of the four kinds above, the database is asked once to alert the home's watchers,
+  with that kind and the entries' number. For any other change it isn't. Finding the watchers and the
+  old price, and saving the alerts, is only tested.
 
 **The count for a cut** (src/price_cut.stet, src/audience.stet, src/listings.stet)
 
-- The reply has both prices, rounded up to multiples of 5,000. It has no count just when the home is
-  for sale and its audience is under five. Otherwise it has the number of buyers who'd be told of a
-  cut between those two prices. No other handler can call the function that counts.
-- With an audience of under five, the reply is the same whatever the budgets are. A question only
-  looks searches up by budget once it has found five buyers.
+- The reply has both prices, rounded up to multiples of 5,000. Its count is `null` just when the home
+  is for sale and its audience is under five. Otherwise it's the number of buyers whose results the home
+  would enter by a cut between those two prices. No other route can ask for this count.
 - A buyer is only counted wrongly for the real cut if they have a budget that the rounding passed
   over. So the count is exact if neither price was rounded.
-- The reply is the same wherever each budget is in its band of 5,000. Once the agent is let in with a
-  valid price, the request is only refused if the listing can't be found, the price is a rise, or
-  reading the searches fails. No proof covers how long a reply takes.
+- The reply is the same wherever each budget is in its band of 5,000. With an audience of under five,
+  it's the same whatever the budgets are, and the lookup by budget isn't run. No proof covers how long
+  a reply takes.
+- An agent's valid question is only refused if the listing can't be found, the price is a rise, or
+  the database fails.
 
 **Price history** (src/prices.stet)
 
-- The route only reads a home's prices once the test of whether that buyer could mark that home has
-  said yes. That test and the history's contents are SQL, and are only tested.
-
-A proof can't see what SQL does. So the claims about the news and the count assume that one lookup
-finds each search whose box and budget cover the home, that the other finds each whose box, rooms and
-features suit it, that reading by id returns those rows, and that the searches and marks stand still
-meanwhile. `database_has` in src/audience.stet says that exactly. No claim says that a request won't
-panic or run out of time.
+- A home's prices are only read once the database has said that this buyer could mark it. That its
+  answer is right, and everything about what a history holds, is only tested.
 
 ## What's checked as it runs
 
@@ -223,6 +223,10 @@ takes 3 to 20 ms, and a page of results that has to pass them all takes 0.3 s.
 A page of a price history takes 2 ms among 3 million changes. It has to pass the edits that add no item,
 including drafts, so for a home with a million edits it takes up to 1.7 s.
 
-A change that enters a million buyers' results takes 21 s. A request has 30 s, so a home that many
-more than that want can't be listed or marked sold. Keep Postgres's statistics fresh after a bulk
-load: with stale ones, a page of results took 8 s, and with fresh ones at most 0.3 s.
+A change that enters a million buyers' results takes 21 s, and other changes wait for it. A request has
+30 s, so a home that many more than that want can't be listed or marked sold. If their areas all have
+200 corners, 800,000 buyers are already too many.
+
+Keep Postgres's statistics fresh after a bulk load: with stale ones, a page of results took 8 s, and with
+fresh ones it usually takes under 0.3 s. But for a buyer with 50 searches it took 2 s where no home
+fitted, and up to 9 s just after a restart.
