@@ -27,8 +27,8 @@ def account(role):
 
 
 @contextlib.contextmanager
-def running(port=PORT):
-    settings = dict(os.environ, PORT=str(port), ADMIN_TOKEN=ADMIN)
+def running(port=PORT, **changed_settings):
+    settings = dict(os.environ, PORT=str(port), ADMIN_TOKEN=ADMIN, **changed_settings)
     server = subprocess.Popen([os.environ["PROGRAM"]], env=settings)
     try:
         deadline = time.monotonic() + 60
