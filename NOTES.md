@@ -45,6 +45,7 @@
     has now. Two items in a row never have the same price.
 15. Reading a price history changes nothing, and shows me nothing of any other buyer. It's the same for
     every buyer who may ask.
+16. However often other homes are edited, my marks, alerts, inbox and price histories come back promptly.
 
 ## Other rules
 - A match is the buyer's, not a search's. A home that leaves one of their searches and enters another,

@@ -198,6 +198,7 @@ refuses to commit any of these:
 - That a price history is in order, has no price twice in a row, ends at the price of a home that's
   for sale, and agrees with entries and alerts, however it's paged. That reading it changes nothing, and
   shows nothing of another buyer.
+- That marks, alerts, inboxes and price histories don't read through other homes' edits.
 - That each person reaches only their own data, and that an agent's other replies show nothing of a
   buyer.
 - That an agent's requests make the same trips to the database wherever a budget is in its band, and

@@ -202,6 +202,11 @@ pub fn all_marks() -> sql.Rows<Marks> { Marks.whole().shared().read_only() }
 
 // Every change to a listing, whether or not anyone was told. Its entries and alerts share this
 // one copy. It may be an agent's draft, so package.stet says who may read these.
+//
+// A few listings may have nearly all of them, so leave Postgres no plan that walks them by id:
+// - Ask for one listing's as a range of `(listing_id, id)`, in that order. Given `listing_id =`, or
+//   a bound on `id` alone, it may look for them among every listing's.
+// - To join them by id, use a lateral subquery with a limit, which it can't turn into a merge.
 pub type Changes {}
 
 Changes is tables.Shared { name = "change" }

@@ -29,7 +29,8 @@ data Alerts is Json { items: List<Alert>, has_more: Bool }
 fn collect(buyer: Buyer, wanted: Wanted) -> Alerts {
   var items = db.all<Alert>("""
     select alert.change_id as number, alert.kind, alert.old_price, change.*
-    from {access.own_alerts(buyer)} join {access.changes()} on change.id = alert.change_id
+    from {access.own_alerts(buyer)} cross join lateral (
+      select * from {access.changes()} where change.id = alert.change_id limit 1) change
     where alert.change_id > {wanted.after}
     order by alert.change_id limit {wanted.limit + 1}
     """)

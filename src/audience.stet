@@ -65,8 +65,9 @@ fn alert_watchers(edit tx: Tx, turn: Turn, listing_id: Int, change_id: Int, kind
     insert into {access.all_alerts(turn)} (buyer_id, change_id, kind, old_price)
     select mark.buyer_id, {change_id}, {kind}, (
       select change.price from {access.changes_to_add(turn)}
-      where change.listing_id = {listing_id} and change.id < {change_id} and change.status = 'for_sale'
-      order by change.id desc limit 1)
+      where (change.listing_id, change.id) < ({listing_id}, {change_id})
+        and change.listing_id >= {listing_id} and change.status = 'for_sale'
+      order by change.listing_id desc, change.id desc limit 1)
     from {access.all_marks()} where mark.listing_id = {listing_id} and mark.mark = 'watched'
     """)
 }

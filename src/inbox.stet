@@ -25,7 +25,8 @@ data Entries is Json { items: List<Entry>, has_more: Bool }
 fn collect(buyer: Buyer, wanted: Wanted) -> Entries {
   var items = db.all<Entry>("""
     select inbox_entry.change_id as number, inbox_entry.movement, change.*
-    from {access.own_inbox(buyer)} join {access.changes()} on change.id = inbox_entry.change_id
+    from {access.own_inbox(buyer)} cross join lateral (
+      select * from {access.changes()} where change.id = inbox_entry.change_id limit 1) change
     where inbox_entry.change_id > {wanted.after}
     order by inbox_entry.change_id limit {wanted.limit + 1}
     """)

@@ -33,10 +33,13 @@ fn marked_homes(buyer: Buyer) -> sql.Rows<MarkedHome> {
     from {access.own_marks(buyer)} cross join lateral (
       select * from (
         select * from {changes}
-        where change.listing_id = mark.listing_id and change.id >= (
-          select max(offer.id) from {changes} offer
-          where offer.listing_id = mark.listing_id and offer.status = 'for_sale')
-        order by change.id limit 2) published
+        where (change.listing_id, change.id) >= (mark.listing_id, (
+            select offer.id from {changes} offer
+            where offer.listing_id between mark.listing_id and mark.listing_id
+              and offer.status = 'for_sale'
+            order by offer.listing_id desc, offer.id desc limit 1))
+          and change.listing_id <= mark.listing_id
+        order by change.listing_id, change.id limit 2) published
       order by published.id desc limit 1) home
     """
 }

@@ -36,16 +36,20 @@ fn show_history(buyer: Buyer, edit tx: Tx, listing_id: Id<Listings>, wanted: Wan
 // A page is read from the last change that left the home for sale, up to `after`. That one is no
 // draft, so nothing before it can affect the page.
 fn read_prices(edit tx: Tx, listing_id: Id<Listings>, after: Int, limit: Int) -> List<NewPrice> {
-  changes = access.changes().where("listing_id = {listing_id}")
+  changes = access.changes()
   tx.all<NewPrice>("""
     select id as number, at, price from (
-      select id, at, price, lag(price) over (order by id) as price_before from (
-        select id, at, price, status, lag(status) over (order by id) as status_before
-        from {changes} where change.id >= (
-          select coalesce(max(offer.id), 0) from {changes} offer
-          where offer.status = 'for_sale' and offer.id <= {after})) edits
+      select *, lag(price) over (order by listing_id, id) as price_before from (
+        select *, lag(status) over (order by listing_id, id) as status_before
+        from {changes}
+        where (change.listing_id, change.id) >= ({listing_id}, coalesce((
+            select offer.id from {changes} offer
+            where (offer.listing_id, offer.id) <= ({listing_id}, {after})
+              and offer.listing_id >= {listing_id} and offer.status = 'for_sale'
+            order by offer.listing_id desc, offer.id desc limit 1), 0))
+          and change.listing_id <= {listing_id}) edits
       where 'for_sale' in (status_before, status)) published
     where id > {after} and price is distinct from price_before
-    order by id limit {limit}
+    order by listing_id, id limit {limit}
     """)
 }
