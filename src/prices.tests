@@ -140,19 +140,6 @@ test "a home that comes back at the same price adds nothing, whatever was drafte
   })
 }
 
-test "the change that takes a home off the market is no draft, so its price is shown" {
-  with_one_home((ann, bo, al) => {
-    set_mark(ann, 1, "watched")
-    revise(al, 1, `{"status":"sold","price":470000}`)
-    revise(al, 1, `{"status":"withdrawn","price":300000}`)
-    expect prices_of(ann, 1) == [480_000, 470_000] and marks_of(ann) == ["watched 1 sold 470000"]
-
-    before = ann.get(history).body
-    revise(al, 1, `{"status":"for_sale","price":470000}`)
-    expect bo.get(history).body == before
-  })
-}
-
 test "a listing that's added off the market starts at the price at which it's first for sale" {
   with_one_home((ann, _, al) => {
     draft = helpers.listing_body(al, 900_000).replace(`"price"`, `"status":"withdrawn","price"`)
@@ -163,6 +150,42 @@ test "a listing that's added off the market starts at the price at which it's fi
     revise(al, id, "\{\"status\":\"for_sale\",\"price\":{price}}")
     expect prices_of(ann, id) == [price]
     expect ann.get("/homes/{id}/prices").int_at("items.0.number") == 3
+  })
+}
+
+// ## Prices that were never offered
+
+test "the price that a home sold for isn't in its history, even once it's back" {
+  with_one_home((ann, bo, al) => {
+    set_mark(ann, 1, "watched")
+    listed = bo.get(history).body
+    revise(al, 1, `{"status":"sold","price":431000}`)
+    expect prices_of(ann, 1) == [480_000] and bo.get(history).status() == 404
+    expect alerts_of(ann) == ["off_market 1 480000 431000"]
+    expect marks_of(ann) == ["watched 1 sold 431000"]
+
+    revise(al, 1, `{"status":"for_sale","price":480000}`)
+    for client in [ann, bo] { expect client.get(history).body == listed }
+  })
+}
+
+test "a price that's set as a home is withdrawn dates from when it's back" {
+  with_one_home((ann, bo, al) => {
+    set_mark(ann, 1, "watched")
+    revise(al, 1, `{"status":"withdrawn","price":460000}`)
+    expect ann.get("{history}?limit=1").json_at("has_more") == "false"
+    revise(al, 1, `{"status":"for_sale"}`)
+    expect ann.get("{history}?limit=1").json_at("has_more") == "true"
+
+    expect alerts_of(ann) == ["off_market 1 480000 460000", "back_on_market 1 480000 460000"]
+    alerts = ann.get("/alerts")
+    for client in [ann, bo] {
+      expect prices_of(client, 1) == [480_000, 460_000]
+      expect prices_of(client, 1, "?after={alerts.int_at("items.0.number")}") == [460_000]
+      for field in ["items.1.number", "items.1.at"] {
+        expect client.get(history).json_at(field) == alerts.json_at(field)
+      }
+    }
   })
 }
 
