@@ -114,15 +114,12 @@ fn Model.set_house(edit self, id: Int, house: House) {
 
   was_for_sale = @houses.get(id) is some(before) and before.is_for_sale
   @change_count += 1
-  if house.is_for_sale or was_for_sale {
-    if @shown.get(id)?.price != house.price {
-      past = PastPrice { number: @change_count, price: dollars(house.price) }
-      @histories.get_or_insert(id, []).push(past)
-    }
-
-    @shown[id] = house
+  if house.is_for_sale and @last_asking_prices.get(id) != dollars(house.price) {
+    past = PastPrice { number: @change_count, price: dollars(house.price) }
+    @histories.get_or_insert(id, []).push(past)
   }
 
+  if house.is_for_sale or was_for_sale { @shown[id] = house }
   if house.is_for_sale { @last_asking_prices[id] = dollars(house.price) }
   @houses[id] = house
 }
@@ -236,7 +233,8 @@ test "every page of a history agrees with the model" (edits: Edits, last_price: 
   helpers.with_server(() => {
     (ann, al) = (buyer("ann"), agent("al"))
     houses = edits.map(one => House { price: one.price, is_for_sale: one.is_for_sale })
-    for index, house in houses + [House { price: last_price }] {
+      + [House { price: last_price }]
+    for index, house in houses {
       if index == 0 {
         expect al.post("/listings", house.body()).int_at("id") == 1
       } else {
@@ -255,6 +253,12 @@ test "every page of a history agrees with the model" (edits: Edits, last_price: 
           price: reply.int_at("items.{i}.price"),
         }
       })
+
+      // Whatever the model says, each item is a change that offered the home at that price.
+      for item in page {
+        offer = houses[item.number - 1]
+        expect offer.is_for_sale and dollars(offer.price) == item.price
+      }
 
       expect page == rest.first_items(2) and reply.json_at("has_more") == "{rest.size > 2}"
     }
