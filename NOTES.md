@@ -1,11 +1,7 @@
 # Notes
 
 ## Open questions for the owner
-- **Should a price history have the prices in an agent's drafts?** The ticket asks for each new price,
-  but rule 13 hides edits to a listing that stays off the market. The rule was kept, so it doesn't.
-- **Should it have a price that's set by the change that takes the home off the market?** It does,
-  since that's no draft: entries, alerts and marks show it. But the home may never have been for sale at
-  that price, and once it's back, every buyer can read it.
+None.
 
 ## Rules that must always hold
 1. I'm told of every home that enters or leaves my results when its listing changes, even if the
@@ -46,6 +42,7 @@
 15. Reading a price history changes nothing, and shows me nothing of any other buyer. It's the same for
     every buyer who may ask.
 16. However often other homes are edited, my marks, alerts, inbox and price histories come back promptly.
+17. Every price in a home's history is one at which it was for sale.
 
 ## Other rules
 - A match is the buyer's, not a search's. A home that leaves one of their searches and enters another,
@@ -81,9 +78,8 @@
 - An alert shows the listing as that change left it, and has the `number` and `at` of any entry for the
   same change. Its `old_price` is the last price at which the home was for sale before. It stays until
   the buyer clears their alerts, which leaves the inbox alone, as clearing that does the alerts.
-- A price history leaves out drafts. A price that's drafted and then put on the market has the `number`
-  and `at` of the change that put it there, and adds nothing if it's the last item's price. So a listing
-  that's added off the market starts at the price at which it's first for sale.
+- A home that comes back on the market at its history's last price adds no item. A listing that's added
+  off the market starts at the price at which it's first for sale.
 - A history is in the order of its numbers. Its `?after=` may be any number, not just an item's.
 - Asking about a price above the listing's gets 400, whatever its audience. A cut to a home that's off
   the market counts 0, and reads no searches.

@@ -98,11 +98,13 @@ market, a mark shows it as it was taken off, and only a buyer who has a mark on 
 ## Price history
 
 A buyer may read the history of any home that they could mark: one that's for sale, or that they have a
-mark on. Any other gets 404. An item has the `number` and `at` of the change that brought its price in,
-as any entry or alert from that change does. Listings from before this feature have their history too.
+mark on. Any other gets 404. A history has only prices at which the home was for sale. An item has
+the `number` and `at` of the change that put the home on sale at that price, as any entry or alert from
+that change does. Listings from before this feature have their history too.
 
-An edit to a listing that stays off the market is the agent's draft, and isn't in the history. A drafted
-price only appears if the home is put on the market at that price, and it dates from then.
+A price that's set as the home is sold or withdrawn, or drafted while it's off the market, only appears
+if the home is later put on the market at that price, and it dates from then. Entries, alerts and marks
+do show the price that it was taken off at.
 
 ## Asking about a cut
 
@@ -195,9 +197,9 @@ refuses to commit any of these:
 - That no entry or alert is lost, repeated or out of order through crashes, retries and races,
   including between two real copies, and that a mark applies to just the changes saved after it.
 - That no route shows a buyer an edit to a home that stays off the market.
-- That a price history is in order, has no price twice in a row, ends at the price of a home that's
-  for sale, and agrees with entries and alerts, however it's paged. That reading it changes nothing, and
-  shows nothing of another buyer.
+- That a price history has only prices at which the home was for sale, is in order, has no price twice
+  in a row, ends at the price of a home that's for sale, and agrees with entries and alerts, however
+  it's paged. That reading it changes nothing, and shows nothing of another buyer.
 - That marks, alerts, inboxes and price histories don't read through other homes' edits.
 - That each person reaches only their own data, and that an agent's other replies show nothing of a
   buyer.

@@ -9,5 +9,5 @@ limits src/main.stet
   only src/access may use server/tables
   only src/audience may use src/access.all_searches, src/access.all_inboxes
   only src/audience may use src/access.all_marks, src/access.all_alerts, src/access.changes_to_add
-  only src/alerts, src/inbox, src/marks, src/prices may use src/access.changes
+  only src/alerts, src/inbox, src/marks may use src/access.changes
   nobody may use db.unchecked

@@ -221,6 +221,9 @@ InboxEntries is tables.OfMember {
 pub fn changes() -> sql.Rows<Changes> { Changes.rows().read_only() }
 pub fn changes_to_add(_turn: Turn) -> sql.Writable<Changes, sql.Everyone> { Changes.rows() }
 
+// The changes that left a home for sale, which any buyer could have seen.
+pub fn offers() -> sql.Rows<Changes> { Changes.rows().read_only().where("status = 'for_sale'") }
+
 pub fn own_inbox(buyer: Buyer) -> sql.Rows<InboxEntries> { InboxEntries.readable(buyer.owner) }
 
 pub fn inbox_to_clear(edit tx: Tx, buyer: Buyer) -> sql.Writable<InboxEntries> {

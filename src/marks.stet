@@ -27,16 +27,14 @@ MarkedHome is row_ids.Searchable { skip home }
 // A home is shown as it was last for sale, or as the next change left it, which took it off the
 // market. Any later change is the agent's draft, and so is the listing's own row.
 fn marked_homes(buyer: Buyer) -> sql.Rows<MarkedHome> {
-  changes = access.changes()
   """
     select mark.listing_id, mark.mark, address, price, bedrooms, bathrooms, features, lat, lng, status
     from {access.own_marks(buyer)} cross join lateral (
       select * from (
-        select * from {changes}
+        select * from {access.changes()}
         where (change.listing_id, change.id) >= (mark.listing_id, (
-            select offer.id from {changes} offer
+            select offer.id from {access.offers()} offer
             where offer.listing_id between mark.listing_id and mark.listing_id
-              and offer.status = 'for_sale'
             order by offer.listing_id desc, offer.id desc limit 1))
           and change.listing_id <= mark.listing_id
         order by change.listing_id, change.id limit 2) published

@@ -30,26 +30,21 @@ fn show_history(buyer: Buyer, edit tx: Tx, listing_id: Id<Listings>, wanted: Wan
   History { items, has_more }
 }
 
-// A change is the agent's draft unless the home is for sale before or after it. Drafts are dropped
-// before prices are compared, so that one can neither add an item nor hide one.
-//
-// A page is read from the last change that left the home for sale, up to `after`. That one is no
-// draft, so nothing before it can affect the page.
+// A page is read from the last offer up to `after`, since that has the price to compare with.
+// The order is the subquery's. With one outside it, Postgres would plan to read every offer.
 fn read_prices(edit tx: Tx, listing_id: Id<Listings>, after: Int, limit: Int) -> List<NewPrice> {
-  changes = access.changes()
+  offers = access.offers()
   tx.all<NewPrice>("""
     select id as number, at, price from (
-      select *, lag(price) over (order by listing_id, id) as price_before from (
-        select *, lag(status) over (order by listing_id, id) as status_before
-        from {changes}
-        where (change.listing_id, change.id) >= ({listing_id}, coalesce((
-            select offer.id from {changes} offer
-            where (offer.listing_id, offer.id) <= ({listing_id}, {after})
-              and offer.listing_id >= {listing_id} and offer.status = 'for_sale'
-            order by offer.listing_id desc, offer.id desc limit 1), 0))
-          and change.listing_id <= {listing_id}) edits
-      where 'for_sale' in (status_before, status)) published
+      select *, lag(price) over (order by listing_id, id) as price_before from {offers}
+      where (change.listing_id, change.id) >= ({listing_id}, coalesce((
+          select earlier.id from {offers} earlier
+          where (earlier.listing_id, earlier.id) <= ({listing_id}, {after})
+            and earlier.listing_id >= {listing_id}
+          order by earlier.listing_id desc, earlier.id desc limit 1), 0))
+        and change.listing_id <= {listing_id}
+      order by listing_id, id) offer
     where id > {after} and price is distinct from price_before
-    order by listing_id, id limit {limit}
+    limit {limit}
     """)
 }
