@@ -27,6 +27,52 @@ test "only the admin hands out tokens, and a new token ends the last one" {
   })
 }
 
+// ## Admins
+
+fn new_account(role: Str) -> Text { "\{\"name\":\"x\",\"role\":\"{role}\"}" }
+
+fn token_for(client: TestClient, account: Int) -> TestClient {
+  reply = client.post("/accounts/{account}/token", "")
+  expect reply.status() == 201
+  with_token("account {account}", reply.text_at("token"))
+}
+
+test "an admin with an issued token manages buyers, agents and themself, but no other admin" {
+  with_server(() => {
+    (di, ed) = (helpers.add_account("di", "admin"), helpers.add_account("ed", "admin"))
+    before = test_db.read_rows()
+    expect di.post("/accounts", new_account("admin")).status() == 403
+    for other in [1, 3] {
+      expect di.post("/accounts/{other}/token", "").status() == 403
+    }
+
+    expect di.post("/accounts/99/token", "").status() == 404
+    expect test_db.read_rows() == before
+    expect ed.post("/accounts", new_account("agent")).int_at("id") == 4
+
+    expect di.post("/accounts", new_account("buyer")).int_at("id") == 5
+    expect token_for(di, 5).get("/inbox").status() == 200
+    di_again = token_for(di, 2)
+    _ = token_for(admin(), 2)
+    for ended in [di, di_again] {
+      expect ended.post("/accounts", new_account("buyer")).status() == 401
+    }
+  })
+}
+
+test "a token that's issued for account 1 can do no more than another admin's" {
+  with_server(() => {
+    _ = helpers.add_account("di", "admin")
+    issued = token_for(admin(), 1)
+    expect issued.post("/accounts", new_account("agent")).status() == 201
+    expect issued.post("/accounts", new_account("admin")).status() == 403
+    expect issued.post("/accounts/2/token", "").status() == 403
+    expect issued.post("/accounts/1/token", "").status() == 201
+  })
+}
+
+// ## Requests that are on their way
+
 fn rows_of(table_name: Str) -> List<Text> {
   test_db.read_rows().filter(row => row.table == table_name).map(row => row.value)
 }
