@@ -71,6 +71,65 @@ test "a token that's issued for account 1 can do no more than another admin's" {
   })
 }
 
+// A request from one of the tokens that a rogue has collected. Both numbers wrap round.
+data Scheme { token: Size, adds: Role?, issues_for: Size }
+type Schemes = List<Scheme> where it.size <= 6
+
+test "whatever an admin has done, replacing their token leaves them no admin's token" (
+  schemes: Schemes,
+) {
+  set_time_limit(5m)
+  with_server(() => {
+    for role in ["admin", "admin", "buyer"] { _ = helpers.add_account(role, role) }
+    rogue = each(1, 2)
+    var tokens: List<TestClient> = [token_for(admin(), rogue)], account_count = 4
+    for scheme in schemes {
+      client = copy tokens[scheme.token % tokens.size]
+      var account = 1 + scheme.issues_for % account_count
+      if scheme.adds is some(role) {
+        added = client.post("/accounts", new_account(role.name))
+        if added.status() != 201 { continue }
+        account = added.int_at("id")
+        account_count += 1
+      }
+
+      issued = client.post("/accounts/{account}/token", "")
+      if issued.status() == 201 { tokens.push(with_token("rogue", issued.text_at("token"))) }
+    }
+
+    _ = token_for(admin(), rogue)
+    for client in tokens {
+      expect client.post("/accounts", new_account("buyer")).status() is 401 | 403
+    }
+  })
+}
+
+test "an admin who keeps renewing their token is still shut out when it's replaced" {
+  set_time_limit(2m)
+  with_server(() => {
+    di = helpers.add_account("di", "admin")
+    set_peer("sql", :slow(100ms))
+    delay = 200ms * each(0..8)
+    (last_token, _) = tasks.all(
+      () => {
+        var client = copy di
+        for _ in 0..3 {
+          reply = client.post("/accounts/2/token", "")
+          if reply.status() == 201 { client = with_token("di", reply.text_at("token")) }
+        }
+
+        client
+      },
+      () => {
+        wait(delay)
+        token_for(admin(), 2)
+      },
+    )
+
+    expect last_token.post("/accounts", new_account("buyer")).status() == 401
+  })
+}
+
 // ## Requests that are on their way
 
 fn rows_of(table_name: Str) -> List<Text> {
