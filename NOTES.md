@@ -43,6 +43,9 @@ None.
     every buyer who may ask.
 16. However often other homes are edited, my marks, alerts, inbox and price histories come back promptly.
 17. Every price in a home's history is one at which it was for sale.
+18. Once an admin's token is replaced, nothing that they did with it lets them act as an admin. So only
+    ADMIN_TOKEN itself may add an admin, or issue a token for an admin's account other than the caller's
+    own. README.md gives the limit for tokens from before this rule.
 
 ## Other rules
 - A match is the buyer's, not a search's. A home that leaves one of their searches and enters another,
@@ -50,9 +53,10 @@ None.
 - Saving, changing or deleting a search makes no entry. The homes that fit are in the results at once.
 - An admin makes every account. There's no sign-up.
 - An account has one role. An admin can't use the buyers' or the agents' routes, but can issue a token
-  for any account.
+  for any buyer or agent.
 - ADMIN_TOKEN signs in as account 1, and only changing the setting ends it. A token that's issued for
-  account 1 is separate, and only issuing another ends that.
+  account 1 is separate, and only issuing another ends that. The two share their `Idempotency-Key`s, so
+  either gets the first reply if it repeats the other's request.
 - Someone else's search or listing gets 404, and a route for another role gets 403.
 - A price is a whole number from 1 to 10^12, in one currency. A price that equals the limit fits.
 - A search's room counts are minimums. Rooms are whole numbers up to 1,000, so there are no half baths.

@@ -61,7 +61,7 @@ when you upgrade, since a change that one of those saves ignores marks.
 
 | Who | Route | What it does |
 |-|-|-|
-| Admin | `POST /accounts` | Adds a `buyer`, an `agent` or an `admin` |
+| Admin | `POST /accounts` | Adds a `buyer` or an `agent`. ADMIN_TOKEN can also add an `admin` |
 | Admin | `POST /accounts/:id/token` | Gives the account a new token, which ends its last one |
 | Buyer | `POST /searches`, `GET /searches` | Saves a search, or lists their own. It needs a `name`, a `max_price` and an `area` |
 | Buyer | `GET`, `PATCH`, `DELETE /searches/:id` | Shows, changes or deletes one |
@@ -80,6 +80,18 @@ when you upgrade, since a change that one of those saves ignores marks.
 A list has up to 100 `items`, or `?limit=`. While it has a `next`, pass that as `?after=` for more. A
 PATCH changes only the fields that it sends. A write that's retried within a day with the same
 `Idempotency-Key` header is done once, except that asking for a token always makes a new one.
+
+## Admins
+
+Only ADMIN_TOKEN itself may add an admin, or issue a token for another admin's account. Any other admin's
+token gets 403 for those, even one that was issued for account 1, which is ADMIN_TOKEN's. Every admin may
+issue tokens for buyers, agents and themself. So replacing an admin's token ends their access as an admin,
+though not any buyer's or agent's token that they've kept.
+
+**Tokens that were issued before this rule keep working.** So an admin may still hold one for account 1, or
+for an admin whom they added. No route lists those. To end them, find the accounts with `select id, name
+from account where role = 'admin'`, and use ADMIN_TOKEN to replace each one's token. Do the same if you
+change ADMIN_TOKEN because it has leaked.
 
 ## Watching and dismissing
 
@@ -205,6 +217,7 @@ refuses to commit any of these:
   buyer.
 - That an agent's requests make the same trips to the database wherever a budget is in its band, and
   that with an audience of under five, asking about a cut makes the same trips whatever the budgets.
+- That an admin whose token is replaced is left with no other admin's token.
 - That no route saves anything for a token that has been replaced, even if the request was on its way.
 - That few of one account's waiting writes go ahead of another's. For floods that use every
   connection, that's tested on one core.

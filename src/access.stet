@@ -26,6 +26,8 @@ const admin_id: Str = "1"
 // Who signed in, and with which stored token. ADMIN_TOKEN isn't one of those.
 pub type Identity { account: Text, token_hash: [u8; 32]? }
 
+fn Identity.is_admin_token(self) -> Bool { @token_hash is none }
+
 data TokenOwner is Row { id: Int, role: Role }
 
 // The first admin's token is a setting. Every other is stored, as its hash.
@@ -122,12 +124,27 @@ Accounts is tables.OfMember {
   member_column = "id"
 }
 
+// Only ADMIN_TOKEN may write another admin's account. Otherwise an admin could get a second admin's
+// token, which would outlast their own. Any other token's write to one fails with 403.
 pub fn accounts_to_change(
   edit tx: Tx,
   admin: Staff<Identity>,
 ) -> sql.Writable<Accounts, sql.Everyone> {
   hold_token(edit tx, admin.id)
-  Accounts.whole().for_staff(admin)
+  accounts = Accounts.whole().for_staff(admin)
+  if admin.id.is_admin_token() { return accounts }
+  accounts.restrict_to("true", after_write: "role <> 'admin' or id::text = {admin.id.account}")
+}
+
+// This refuses a new admin before the insert, which would use up an id.
+pub fn accounts_to_add(
+  edit tx: Tx,
+  admin: Staff<Identity>,
+  role: Role,
+) -> sql.Writable<Accounts, sql.Everyone> {
+  accounts = accounts_to_change(edit tx, admin)
+  if role is :admin and not admin.id.is_admin_token() { fail error.forbidden() }
+  accounts
 }
 
 // ## Listings

@@ -21,7 +21,7 @@ data NewAccount is Json { name: Name, role: Role }
 data Added is Json, Row { id: Int }
 
 fn add_account(admin: Staff<Identity>, edit tx: Tx, new: NewAccount) -> Created<Added> {
-  accounts = access.accounts_to_change(edit tx, admin)
+  accounts = access.accounts_to_add(edit tx, admin, new.role)
   Created(row.required(tx.execute_one<Added>("""
     insert into {accounts} (name, role) values ({new.name}, {new.role}) returning *
     """)))

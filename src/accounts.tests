@@ -171,13 +171,14 @@ fn all_writes() -> List<Write> {
     Write { account: 2, method: "DELETE", route: "/marks/:listing_id" },
     Write { account: 3, method: "POST", route: "/listings", body: listing },
     Write { account: 3, method: "PATCH", route: "/listings/:id", body: listing },
-    Write { account: 4, method: "POST", route: "/accounts", body: `{"name":"x","role":"admin"}` },
+    Write { account: 4, method: "POST", route: "/accounts", body: new_account("buyer") },
     Write { account: 4, method: "POST", route: "/accounts/:id/token" },
   ]
 }
 
 fn Write.send(self, client: TestClient) -> Int {
-  path = @route.replace(":id", "1").replace(":listing_id", "1")
+  path =
+    @route.replace("/accounts/:id", "/accounts/2").replace(":id", "1").replace(":listing_id", "1")
   client.call(@method, "{path}?through=1", @body).status()
 }
 
