@@ -236,13 +236,15 @@ find that five are looking, and up to 6 s in all.
 Alerting 100,000 watchers adds about 2 s to a change. For a buyer with 100,000 marks, a page of them
 takes 3 to 20 ms, and a page of results that has to pass them all takes 0.3 s.
 
-A page of a price history takes 2 ms among 3 million changes. It has to pass the edits that add no item,
-including drafts, so for a home with a million edits it takes up to 1.7 s.
+A page of marks, alerts, entries or prices takes about 2 ms among 3 million changes, even if a few other
+homes have nearly all of them. A history has to pass its own home's edits that add no item, apart from
+drafts, so for a home with a million of those it takes up to 1.7 s.
 
 A change that enters a million buyers' results takes 21 s, and other changes wait for it. A request has
 30 s, so a home that many more than that want can't be listed or marked sold. If their areas all have
 200 corners, 800,000 buyers are already too many.
 
-Keep Postgres's statistics fresh after a bulk load: with stale ones, a page of results took 8 s, and with
-fresh ones it usually takes under 0.3 s. But for a buyer with 50 searches it took 2 s where no home
-fitted, and up to 9 s just after a restart.
+Among 300,000 listings, a page of results takes 2 ms in a crowded city, and about 20 ms for 50 searches
+of areas with few homes or none. One that has to pass most of the listings takes 0.1 to 0.2 s, as when
+nothing in a city is within budget. That's 0.5 s for 50 searches if one elsewhere has a higher budget.
+Keep Postgres's statistics fresh after a bulk load.

@@ -65,3 +65,69 @@ test "a page that ends early says where to go on" {
     expect results_of(ann, "?after={ann.get("/results").text_at("next")}") == [10_001]
   })
 }
+
+// A run of homes with ids in a row. It starts near a multiple of `stretch_size` if it can.
+data Run { stretch: Small, offset: Small, size: RunSize, kind: Kind }
+type Small = Int where 0 <= it <= 2
+
+table RunSize | count: Int {
+  one         | 1
+  a_batch     | batch_size
+  more        | batch_size + 1
+}
+
+table Kind   | price: Int | lat: F64 | status: Str {
+  fitting    | 1          | 51.5     | "for_sale"
+  dismissed  | 1          | 51.5     | "for_sale"
+  only_boxed | 1          | 51.9     | "for_sale"
+  too_dear   | 2          | 51.5     | "for_sale"
+  far_away   | 1          | 10.0     | "for_sale"
+  sold       | 1          | 51.5     | "sold"
+}
+
+type Runs = List<Run> where it.size <= 4
+
+test "however homes are spread over the ids, the pages have just those that fit" (runs: Runs) {
+  set_time_limit(5m)
+  var inserts = List<Sql>(), fitting = List<Int>(), dismissed = List<Int>(), last = 0
+  for run in runs.sorted_by(one => one.stretch) {
+    first = max(last + 1, run.stretch * stretch_size + run.offset - 1)
+    last = first + run.size.count - 1
+    inserts.push(announced("""
+      insert into listing
+      select id, 1, 'x', {run.kind.price}, 3, 2, array['garden'], {run.kind.lat}, 0.3, {run.kind.status}
+      from generate_series({first}::bigint, {last}) id
+      """))
+
+    for id in first..=last {
+      if run.kind is :fitting { fitting.push(id) }
+      if run.kind is :dismissed { dismissed.push(id) }
+    }
+  }
+
+  inserts.push("insert into account (name, role) values ('ann', 'buyer')")
+  inserts.push("insert into mark select 2, unnest({dismissed}::bigint[]), 'dismissed'")
+
+  // With 50 searches, a long run is too many to look up.
+  inserts.push("""
+    insert into search (buyer_id, name, max_price, min_bedrooms, min_bathrooms, features, area, bounds)
+    select 2, 'x', 1, 0, 0, array[]::text[], {helpers.london}, box(point(-1, 51), point(1, 52))
+    from generate_series(1, {each(1, 50)})
+    """)
+
+  helpers.with_rows(inserts, () => {
+    ann = helpers.with_token("ann", helpers.admin().post("/accounts/2/token", "").text_at("token"))
+    var found = List<Int>(), after = "0"
+    loop {
+      reply = ann.get("/results?after={after}")
+      for i in 0..reply.int_at("items.size") { found.push(reply.int_at("items.{i}.id")) }
+      if not reply.body.contains(`"next":"`) { break }
+      after = reply.text_at("next")
+    }
+
+    expect found == fitting
+    for last_id in [Int.max_value() - 1, Int.max_value()] {
+      expect ann.get("/results?after={last_id}").body == `{"items":[]}`
+    }
+  })
+}
