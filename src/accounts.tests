@@ -1,7 +1,7 @@
 import tasks
 import server/scenarios { TestClient, anonymous, served_routes, set_peer, wait }
 import server/test_db
-import ./helpers { admin, with_server, with_token }
+import ./helpers { admin, token_for, with_server, with_token }
 
 with scenarios
 
@@ -30,12 +30,6 @@ test "only the admin hands out tokens, and a new token ends the last one" {
 // ## Admins
 
 fn new_account(role: Str) -> Text { "\{\"name\":\"x\",\"role\":\"{role}\"}" }
-
-fn token_for(client: TestClient, account: Int) -> TestClient {
-  reply = client.post("/accounts/{account}/token", "")
-  expect reply.status() == 201
-  with_token("account {account}", reply.text_at("token"))
-}
 
 test "an admin with an issued token manages buyers, agents and themself, but no other admin" {
   with_server(() => {

@@ -58,6 +58,12 @@ pub fn add_account(name: Str, role: Str) -> TestClient {
   with_token(name, admin().post("/accounts/{id}/token", "").text_at("token"))
 }
 
+pub fn token_for(client: TestClient, account: Int) -> TestClient {
+  reply = client.post("/accounts/{account}/token", "")
+  expect reply.status() == 201
+  with_token("account {account}", reply.text_at("token"))
+}
+
 pub fn buyer(name: Str) -> TestClient { add_account(name, "buyer") }
 pub fn agent(name: Str) -> TestClient { add_account(name, "agent") }
 
@@ -164,4 +170,13 @@ pub fn trips_taken(request: fn()) -> Int {
   taken = Clock.monotonic() - start
   set_peer("sql", :ok)
   (taken + trip / 2).ms() / trip.ms()
+}
+
+// The database refuses a listing that has no change, so this adds those in the same statement.
+pub fn announced(insert_listings: Sql) -> Sql {
+  """
+    with added as ({insert_listings} returning *)
+    insert into change (listing_id, address, price, bedrooms, bathrooms, features, lat, lng, status)
+    select id, address, price, bedrooms, bathrooms, features, lat, lng, status from added
+    """
 }

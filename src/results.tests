@@ -1,19 +1,10 @@
 import sql
 import server/scenarios
 import ./helpers {
-  agent, buyer, inbox_of, list_home, results_of, revise, search_up_to, with_server,
+  agent, announced, buyer, inbox_of, list_home, results_of, revise, search_up_to, with_server,
 }
 
 with scenarios
-
-// The database refuses a listing that has no change, so this adds those in the same statement.
-fn announced(insert_listings: Sql) -> Sql {
-  """
-    with added as ({insert_listings} returning *)
-    insert into change (listing_id, address, price, bedrooms, bathrooms, features, lat, lng, status)
-    select id, address, price, bedrooms, bathrooms, features, lat, lng, status from added
-    """
-}
 
 test "a new search shows the homes that already fit, and leaves the inbox empty" {
   with_server(() => {
@@ -116,7 +107,7 @@ test "however homes are spread over the ids, the pages have just those that fit"
     """)
 
   helpers.with_rows(inserts, () => {
-    ann = helpers.with_token("ann", helpers.admin().post("/accounts/2/token", "").text_at("token"))
+    ann = helpers.token_for(helpers.admin(), 2)
     var found = List<Int>(), after = "0"
     loop {
       reply = ann.get("/results?after={after}")

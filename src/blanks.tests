@@ -1,0 +1,75 @@
+import json
+import sql
+import server/scenarios { TestClient }
+import server/test_db
+import ./helpers { admin, inbox_of, results_of, revise, with_one_home }
+
+with scenarios
+
+// The requests that carry a name or an address.
+table Form    | method: Str | path: Str     | field: Str {
+  new_listing | "POST"      | "/listings"   | "address"
+  revision    | "PATCH"     | "/listings/1" | "address"
+  new_account | "POST"      | "/accounts"   | "name"
+  new_search  | "POST"      | "/searches"   | "name"
+  search_edit | "PATCH"     | "/searches/1" | "name"
+}
+
+fn Form.send(self, buyer: TestClient, agent: TestClient, text: Str) -> scenarios.Reply {
+  (client, rest) = match self {
+    :new_listing | :revision => {
+      (agent, `"price":1,"bedrooms":3,"bathrooms":1,"location":{"lat":51.5,"lng":-0.1}`)
+    }
+    :new_account => (admin(), `"role":"buyer"`)
+    :new_search | :search_edit => (buyer, `"max_price":1,"area":` + helpers.london)
+  }
+
+  client.call(@method, @path, "\{\"{@field}\":{json.quote(text)},{rest}}")
+}
+
+test "a name or an address that's blank or has a NUL is refused, with its field" {
+  with_one_home((ann, _, al) => {
+    before = test_db.read_rows()
+    for form in Form.all {
+      for text in ["", " ", "\t\n", "a\u{0}b"] {
+        reply = form.send(ann, al, text)
+        expect reply.status() == 400 and reply.text_at("field") == form.field
+      }
+    }
+
+    expect test_db.read_rows() == before
+    added = Form.new_listing.send(ann, al, " 1 Elm ")
+    expect added.status() == 201 and added.text_at("address") == " 1 Elm "
+  })
+}
+
+test "a blank that's already saved still shows, and stays through edits that don't send it" {
+  inserts: List<Sql> = [
+    "insert into account (name, role) values (' ', 'buyer'), (' ', 'agent')",
+    """
+      insert into search
+      values (1, 2, ' ', 500000, 0, 0, array[]::text[], {helpers.london}, box(point(-1, 51), point(1, 52)))
+      """,
+    helpers.announced(
+      "insert into listing values (1, 3, ' ', 480000, 3, 1, array['garden'], 51.5, -0.1, 'for_sale')"
+    ),
+    "insert into inbox_entry values (2, 1, 'entered')",
+  ]
+
+  helpers.with_rows(inserts, () => {
+    (ann, al) = (helpers.token_for(admin(), 2), helpers.token_for(admin(), 3))
+    expect ann.get("/searches/1").text_at("name") == " "
+    expect al.get("/listings/1").text_at("address") == " "
+    expect ann.get("/results").text_at("items.0.address") == " "
+    expect ann.get("/inbox").text_at("items.0.home.address") == " "
+
+    expect ann.patch("/searches/1", `{"max_price":490000}`).text_at("name") == " "
+    expect al.patch("/listings/1", `{"status":"sold"}`).text_at("address") == " "
+    expect inbox_of(ann) == ["entered 1", "left 1"]
+
+    for form in [Form.revision, Form.search_edit] {
+      expect form.send(ann, al, " ").text_at("field") == form.field
+      expect form.send(ann, al, "x").text_at(form.field) == "x"
+    }
+  })
+}
