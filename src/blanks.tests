@@ -73,3 +73,38 @@ test "a blank that's already saved still shows, and stays through edits that don
     }
   })
 }
+
+table Piece      | text: Str {
+  space          | " "
+  tab            | "\t"
+  line_feed      | "\n"
+  carriage       | "\r"
+  nul            | "\u{0}"
+  letter         | "a"
+  no_break_space | "\u{a0}"
+  house          | "🏠"
+}
+
+type Pieces = List<Piece> where it.size <= 4
+
+test "any name or address is either kept exactly as sent, or refused with its field" (
+  pieces: Pieces,
+) {
+  set_time_limit(5m)
+  text = pieces.map(piece => piece.text).join("")
+  says_something = pieces.any(piece => piece is :letter | :no_break_space | :house)
+  with_one_home((ann, _, al) => {
+    for form in Form.all {
+      before = test_db.read_rows()
+      reply = form.send(ann, al, text)
+      if pieces.has(:nul) or not says_something {
+        expect reply.status() == 400 and reply.text_at("field") == form.field
+        expect test_db.read_rows() == before
+      } else if form is :new_account {
+        expect test_db.rows("select name from account where id = {reply.int_at("id")}") == [[text]]
+      } else {
+        expect reply.status() < 300 and reply.text_at(form.field) == text
+      }
+    }
+  })
+}
