@@ -1,7 +1,8 @@
 # Notes
 
 ## Open questions for the owner
-None.
+- **Should a name or an address of only other white space, such as no-break spaces, be refused too?**
+  It isn't. "Spaces, tabs and line breaks" was taken as space, tab, line feed and carriage return.
 
 ## Rules that must always hold
 1. I'm told of every home that enters or leaves my results when its listing changes, even if the
@@ -59,6 +60,9 @@ None.
   either gets the first reply if it repeats the other's request.
 - Someone else's search or listing gets 404, and a route for another role gets 403.
 - A price is a whole number from 1 to 10^12, in one currency. A price that equals the limit fits.
+- A name or an address that's sent gets 400 with its `field` if it's empty, has a NUL, or has only
+  spaces, tabs and line breaks. Any other is kept exactly as sent. A blank one that's already saved
+  still shows, and stays through any edit that doesn't send that field.
 - A search's room counts are minimums. Rooms are whole numbers up to 1,000, so there are no half baths.
 - A feature is any tag of 1 to 40 of a-z, 0-9 and `_`. A search or a listing has up to 100.
 - An area has 3 to 200 corners, not all in line. Its edges are straight in latitude and longitude, and

@@ -221,6 +221,7 @@ refuses to commit any of these:
 - That no route saves anything for a token that has been replaced, even if the request was on its way.
 - That few of one account's waiting writes go ahead of another's. For floods that use every
   connection, that's tested on one core.
+- That a name or an address that's blank or has a NUL is refused, and any other is kept as it was sent.
 - That an outline with too few corners, or too many, or an edge that's too long, is refused.
 
 ## Size

@@ -7,6 +7,7 @@ import server/row_ids { Id }
 import server/verbs { Verbs }
 import ./access { Agent, Identity, Listings }
 import ./audience
+import ./blanks
 import ./matching { Home, Price, SavedSearch }
 import ./price_cut { Cut, Reach }
 import ./publishing { Listing }
@@ -33,11 +34,16 @@ fn show_listing(agent: Agent, id: Id<Listings>) -> Listing {
 }
 
 fn add_listing(agent: Agent, edit tx: Tx, home: Home) -> Created<Listing> {
+  blanks.refuse("address", home.address)
   Created(publishing.add(edit tx, agent, home))
 }
 
 fn revise_listing(agent: Agent, edit tx: Tx, id: Id<Listings>, patch: http.Patch<Home>) -> Listing {
-  publishing.revise(edit tx, agent, id, home => patch.applied_to(home))
+  publishing.revise(edit tx, agent, id, home => {
+    // Only an address that's sent is checked, so a good one stands in for the one that's saved.
+    blanks.refuse("address", patch.applied_to(Home { ..home, address: "unsent" }).address)
+    patch.applied_to(home)
+  })
 }
 
 data Proposal is http.Query { price: Price }

@@ -11,6 +11,7 @@ import server/row_ids { Id }
 import server/verbs { Verbs }
 import ./access { Buyer, Identity, Searches }
 import ./area
+import ./blanks
 import ./matching { Criteria }
 
 pub fn add_routes(edit router: http.Router<Identity>) {
@@ -38,6 +39,7 @@ fn show_search(buyer: Buyer, id: Id<Searches>) -> Search {
 }
 
 fn save_search(buyer: Buyer, edit tx: Tx, terms: Terms) -> Created<Search> {
+  blanks.refuse("name", terms.name)
   searches = access.searches_to_change(buyer, access.take_turn(edit tx, buyer.identity))
   if row.required(tx.one<Int>("select count(*) from {searches}")) >= max_searches_per_buyer {
     fail error.conflict(
@@ -58,6 +60,9 @@ fn save_search(buyer: Buyer, edit tx: Tx, terms: Terms) -> Created<Search> {
 fn change_search(buyer: Buyer, edit tx: Tx, id: Id<Searches>, patch: http.Patch<Terms>) -> Search {
   searches = access.searches_to_change(buyer, access.take_turn(edit tx, buyer.identity))
   before = error.found(tx.find<Search>(searches, id))
+
+  // Only a name that's sent is checked, so a good one stands in for the one that's saved.
+  blanks.refuse("name", patch.applied_to(Terms { ..before.terms.value, name: "unsent" }).name)
   terms = patch.applied_to(before.terms.value)
   after = Search { id, terms: Flat(terms) }
   tx.save(searches, before, after)
