@@ -106,3 +106,7 @@
 - Beyond the limits above there's no quota and no expiry. Every edit is kept for good, entries and
   alerts stay until they're cleared, and a flood of costly `/results` can slow others by a few seconds.
   An admin can stop an account that misbehaves by replacing its token.
+- A home that hundreds of thousands of buyers want holds up other writes, and may be too slow to change
+  at all (README.md, Size).
+- Nothing stops an older copy of the server that's left running through an upgrade, and it keeps to its
+  older rules.
