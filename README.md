@@ -213,6 +213,7 @@ refuses to commit any of these:
   in a row, ends at the price of a home that's for sale, and agrees with entries and alerts, however
   it's paged. That reading it changes nothing, and shows nothing of another buyer.
 - That marks, alerts, inboxes and price histories don't read through other homes' edits.
+- That a page of results among 300,000 homes is quick, whether its areas are crowded, sparse or empty.
 - That each person reaches only their own data, and that an agent's other replies show nothing of a
   buyer.
 - That an agent's requests make the same trips to the database wherever a budget is in its band, and
