@@ -54,9 +54,6 @@ Before she makes an offer, she reads its price history, which goes back to befor
     # {"items":[{"number":1,"at":"…","price":480000},{"number":2,"at":"…","price":450000},
     #   {"number":3,"at":"…","price":445000}],"has_more":false}
 
-A database from before there were marks carries on, with none. Stop its older copies of the server
-when you upgrade, since a change that one of those saves ignores marks.
-
 ## Routes
 
 | Who | Route | What it does |
@@ -88,10 +85,8 @@ token gets 403 for those, even one that was issued for account 1, which is ADMIN
 issue tokens for buyers, agents and themself. So replacing an admin's token ends their access as an admin,
 though not any buyer's or agent's token that they've kept.
 
-**Tokens that were issued before this rule keep working.** So an admin may still hold one for account 1, or
-for an admin whom they added. No route lists those. To end them, find the accounts with `select id, name
-from account where role = 'admin'`, and use ADMIN_TOKEN to replace each one's token. Do the same if you
-change ADMIN_TOKEN because it has leaked.
+No route lists the admins. If ADMIN_TOKEN has leaked, change it, find their accounts with `select id, name
+from account where role = 'admin'`, and use the new ADMIN_TOKEN to replace each one's token.
 
 ## Watching and dismissing
 
@@ -112,7 +107,7 @@ market, a mark shows it as it was taken off, and only a buyer who has a mark on 
 A buyer may read the history of any home that they could mark: one that's for sale, or that they have a
 mark on. Any other gets 404. A history has only prices at which the home was for sale. An item has
 the `number` and `at` of the change that put the home on sale at that price, as any entry or alert from
-that change does. Listings from before this feature have their history too.
+that change does.
 
 A price that's set as the home is sold or withdrawn, or drafted while it's off the market, only appears
 if the home is later put on the market at that price, and it dates from then. Entries, alerts and marks
@@ -129,9 +124,22 @@ audience is the buyers who have a search that the home fits in everything but pr
 dismissed it. Each counts once, whatever their budget. The agent isn't told its size. A home that's
 off the market counts 0.
 
-**This doesn't hide every budget.** With five or more, counts show which bands of 5,000 hold budgets,
-though not whose. An agent who compares counts across edits or over time may still single one out.
-However few are looking, the time that an edit takes may show a buyer's band (NOTES.md, known limits).
+**This doesn't hide every budget.** "Known limits" says what an agent can still learn.
+
+## Upgrading
+
+A new version brings an older version's database up to date as it starts, and keeps all of its data.
+Every listing has its whole price history, whichever version saved it.
+
+1. Stop every older copy of the server. Nothing else will, and one that's left running keeps to its older
+   rules. For example, a change that it saves may ignore marks, so that watchers miss their alerts.
+2. Start the new version. It may take a few seconds longer, once, to check the rows that are there.
+3. If any admin has had a token of their own, use ADMIN_TOKEN to replace the token of every admin's
+   account, including account 1. "Admins" says how to find them. Older versions let any admin add another
+   or issue their token, and those tokens keep working until they're replaced.
+
+Older versions also accepted a blank name or address. One that's saved still shows, and stays through any
+edit that doesn't send that field.
 
 ## What's proved
 
@@ -250,3 +258,19 @@ Among 300,000 listings, a page of results takes 2 ms in a crowded city, and abou
 of areas with few homes or none. One that has to pass most of the listings takes 0.1 to 0.2 s, as when
 nothing in a city is within budget. That's 0.5 s for 50 searches if one elsewhere has a higher budget.
 Keep Postgres's statistics fresh after a bulk load.
+
+## Known limits
+
+The owner has accepted these, and the need to stop older copies by hand ("Upgrading").
+
+- Bands are 5,000 wide, so a cut inside one counts 0, whoever it would reach, as 305,000 to 301,000 does.
+- With an audience of five or more, counts show which bands hold budgets, though not whose. An agent
+  who compares counts across edits or over time may still single one out.
+- Replies aren't padded and inboxes don't lag, so the time that an edit takes may show a buyer's band,
+  however few are looking. Saving an entry takes about 0.06 ms, so very many timed edits might show the
+  budget itself.
+- Beyond the limits in NOTES.md, there's no quota and no expiry. Marks and listings have no limit, every
+  edit is kept for good, and entries and alerts stay until they're cleared. A flood of costly `/results`
+  can slow others by a few seconds. An admin can stop an account that misbehaves by replacing its token.
+- A home that hundreds of thousands of buyers want holds up other writes, and may be too slow to change
+  at all ("Size").

@@ -220,7 +220,7 @@ test "however many writes one account has waiting, few go ahead of another's" (
 ) {
   set_time_limit(5m)
 
-  // With several cores, the wait for a connection adds a number that varies (NOTES.md, rule 9).
+  // With several cores, the wait for a connection adds a number that varies (NOTES.md, rule 8).
   helpers.with_settings(["STET_CORES=1"], () => {
     (flooder, ids) = flood.prepare("flooder", size)
     (client, own_ids) = other.prepare("other", 1)
