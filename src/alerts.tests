@@ -122,7 +122,7 @@ test "no route tells an agent that their home is watched" {
       () => ann.put("/marks/{id}", `{"mark":"watched"}`),
     )
 
-    expect al.get("/listings/{id}/reach?price=450000").int_at("more_buyers") == 1
+    expect helpers.more_buyers(al, id, 450_000) == 1
     revise(al, id, `{"price":450000}`)
   })
 }

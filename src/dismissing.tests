@@ -1,8 +1,8 @@
 // A home that a buyer has dismissed isn't shown to them, announced to them or counted for them.
 import server/scenarios
 import ./helpers {
-  agent, alerts_of, buyer_up_to, inbox_of, list_home, results_of, revise, set_mark, with_one_home,
-  with_server,
+  agent, alerts_of, buyer_up_to, inbox_of, list_home, more_buyers, results_of, revise, set_mark,
+  with_one_home, with_server,
 }
 
 with scenarios
@@ -43,21 +43,20 @@ test "a buyer who has dismissed a home is in neither its audience nor its count"
     limits = [450_000, 460_000, 470_000, 500_000, 100_000, 100_000]
     (buyers, al) = (List.filled_by(6, i => buyer_up_to("buyer{i}", limits[i])), agent("al"))
     (id, twin) = (list_home(al, 480_000), list_home(al, 480_000))
-    question = "/listings/{id}/reach?price=450000"
-    expect al.get(question).json_at("more_buyers") == "3"
+    expect more_buyers(al, id, 450_000) == 3
 
     for (who, mark, count) in [
-      (0, "watched", "3"),
-      (1, "dismissed", "2"),
-      (4, "dismissed", "null"),
+      (0, "watched", some(3)),
+      (1, "dismissed", some(2)),
+      (4, "dismissed", none),
     ] {
       set_mark(buyers[who], id, mark)
-      expect al.get(question).json_at("more_buyers") == count
+      expect more_buyers(al, id, 450_000) == count
     }
 
-    expect al.get("/listings/{twin}/reach?price=450000").json_at("more_buyers") == "3"
+    expect more_buyers(al, twin, 450_000) == 3
     expect buyers[4].delete("/marks/{id}").status() == 204
-    expect al.get(question).json_at("more_buyers") == "2"
+    expect more_buyers(al, id, 450_000) == 2
 
     for client in buyers { expect client.delete("/inbox?through=99").status() == 204 }
     revise(al, id, `{"price":450000}`)

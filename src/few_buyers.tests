@@ -1,33 +1,29 @@
 // Where fewer than five buyers are looking for a home, its agent learns nothing of their budgets.
-import sql
 import tasks
 import server/scenarios { TestClient, set_peer, wait }
 import server/two_worlds
 import ./helpers {
-  agent, buyer, inbox_of, list_home, onlookers, results_of, revise, search_body, search_up_to,
-  trips_taken, with_one_connection, with_rows, with_server,
+  agent, ask_about_cut, buyer, crowd, inbox_of, list_home, more_buyers, onlookers, results_of,
+  revise, save_search, search_body, search_up_to, trips_taken, with_one_connection, with_rows,
+  with_server,
 }
 import ./matching { Price, Status }
 
 with scenarios
-
-fn ask(client: TestClient, listing_id: Int, price: Int) -> Text {
-  client.get("/listings/{listing_id}/reach?price={price}").body
-}
 
 test "the only buyer in a village has no count on either side of their budget" {
   with_server(() => {
     (ann, al) = (buyer("ann"), agent("al"))
     _ = search_up_to(ann, 635_000)
     id = list_home(al, 5_000_000)
-    expect ask(al, id, 635_000) == `{"from_price":5000000,"to_price":635000,"more_buyers":null}`
-    expect ask(al, id, 640_000) == `{"from_price":5000000,"to_price":640000,"more_buyers":null}`
+    expect ask_about_cut(al, id, 635_000).body
+      == `{"from_price":5000000,"to_price":635000,"more_buyers":null}`
+    expect ask_about_cut(al, id, 640_000).body
+      == `{"from_price":5000000,"to_price":640000,"more_buyers":null}`
   })
 }
 
 // ## Who counts as looking
-
-const triangle: Str = `[{"lat":51.4,"lng":-0.3},{"lat":51.4,"lng":0.1},{"lat":51.6,"lng":-0.1}]`
 
 // Its box has the home, but it doesn't.
 const beside: Str = `[{"lat":51.4,"lng":-0.3},{"lat":51.6,"lng":-0.3},{"lat":51.6,"lng":0.0}]`
@@ -38,20 +34,11 @@ fn list_house(client: TestClient) -> Int {
   client.post("/listings", body).int_at("id")
 }
 
-fn save(client: TestClient, max_price: Int, area: Str = triangle, needs: Str = "") -> Int {
-  body = "\{\"name\":\"x\",\"max_price\":{max_price},\"area\":{area}{needs}}"
-  client.post("/searches", body).int_at("id")
-}
-
 // Returns the first of them.
 fn add_four_buyers() -> TestClient {
   buyers = ["ann", "bo", "cy", "di"].map(name => buyer(name))
-  for i, limit in [450_000, 460_000, 470_000, 500_000] { _ = save(buyers[i], limit) }
+  for i, limit in [450_000, 460_000, 470_000, 500_000] { _ = save_search(buyers[i], limit) }
   buyers[0]
-}
-
-fn count_at(client: TestClient, listing_id: Int, price: Int) -> Text {
-  client.get("/listings/{listing_id}/reach?price={price}").json_at("more_buyers")
 }
 
 test "one buyer gets the replies that nobody does, and is still told of a real cut" {
@@ -61,10 +48,10 @@ test "one buyer gets the replies that nobody does, and is still told of a real c
     prices = [450_000, 455_000, 480_000]
     replies =
       prices.map(price => "\{\"from_price\":480000,\"to_price\":{price},\"more_buyers\":null}")
-    expect prices.map(price => ask(al, id, price)) == replies
+    expect prices.map(price => ask_about_cut(al, id, price).body) == replies
 
-    _ = save(ann, 450_000)
-    expect prices.map(price => ask(al, id, price)) == replies
+    _ = save_search(ann, 450_000)
+    expect prices.map(price => ask_about_cut(al, id, price).body) == replies
 
     revise(al, id, `{"price":450000}`)
     expect inbox_of(ann) == ["entered {id}"] and results_of(ann) == [id]
@@ -74,8 +61,8 @@ test "one buyer gets the replies that nobody does, and is still told of a real c
 test "a buyer with three searches is one of the audience" {
   with_server(() => {
     (ann, al) = (add_four_buyers(), agent("al"))
-    _ = (save(ann, 450_000), save(ann, 450_000))
-    expect count_at(al, list_house(al), 450_000) == "null"
+    _ = (save_search(ann, 450_000), save_search(ann, 450_000))
+    expect more_buyers(al, list_house(al), 450_000) is none
   })
 }
 
@@ -83,16 +70,17 @@ test "a fifth buyer makes a count whatever their budget, for as long as they're 
   with_server(() => {
     _ = add_four_buyers()
     (eve, al) = (buyer("eve"), agent("al"))
-    (id, search) = (list_house(al), "/searches/{save(eve, 100_000)}")
-    expect [450_000, 455_000, 475_000].map(price => count_at(al, id, price)) == ["3", "2", "0"]
-    expect ask(al, id, 466_000) == `{"from_price":480000,"to_price":470000,"more_buyers":1}`
+    (id, search) = (list_house(al), "/searches/{save_search(eve, 100_000)}")
+    expect [450_000, 455_000, 475_000].map(price => more_buyers(al, id, price)) == [3, 2, 0]
+    expect ask_about_cut(al, id, 466_000).body
+      == `{"from_price":480000,"to_price":470000,"more_buyers":1}`
 
     expect eve.patch(search, `{"features":["pool"]}`).status() == 200
-    expect count_at(al, id, 450_000) == "null"
+    expect more_buyers(al, id, 450_000) is none
     revise(al, id, `{"features":["garden","pool"]}`)
-    expect count_at(al, id, 450_000) == "3"
+    expect more_buyers(al, id, 450_000) == 3
     expect eve.delete(search).status() == 204
-    expect count_at(al, id, 450_000) == "null"
+    expect more_buyers(al, id, 450_000) is none
   })
 }
 
@@ -101,46 +89,43 @@ test "one search has to have the area, the rooms and the features" {
     _ = add_four_buyers()
     (eve, al) = (buyer("eve"), agent("al"))
     needs = each(`,"min_bedrooms":4`, `,"min_bathrooms":2`, `,"features":["garden","pool"]`)
-    _ = (save(eve, 100_000, needs: needs), save(eve, 100_000, beside))
+    _ = (save_search(eve, 100_000, needs: needs), save_search(eve, 100_000, beside))
     id = list_house(al)
-    expect count_at(al, id, 450_000) == "null"
+    expect more_buyers(al, id, 450_000) is none
 
-    _ = save(eve, 100_000, needs: `,"min_bedrooms":3,"min_bathrooms":1,"features":["garden"]`)
-    expect count_at(al, id, 450_000) == "3"
+    _ = save_search(
+      eve,
+      100_000,
+      needs: `,"min_bedrooms":3,"min_bathrooms":1,"features":["garden"]`,
+    )
+    expect more_buyers(al, id, 450_000) == 3
   })
 }
 
 test "with one buyer, a rise and a stranger are refused, and a home off the market counts 0" {
   with_server(() => {
     al = agent("al")
-    _ = save(buyer("ann"), 450_000)
+    _ = helpers.buyer_up_to("ann", 450_000)
     id = list_house(al)
-    expect al.get("/listings/{id}/reach?price=480001").status() == 400
-    expect agent("bea").get("/listings/{id}/reach?price=450000").status() == 404
+    expect ask_about_cut(al, id, 480_001).status() == 400
+    expect ask_about_cut(agent("bea"), id, 450_000).status() == 404
     revise(al, id, each(`{"status":"sold"}`, `{"status":"withdrawn"}`))
-    expect count_at(al, id, 450_000) == "0"
+    expect more_buyers(al, id, 450_000) == 0
   })
 }
 
 // Each of 20 buyers has 50 searches that pass beside the home, which fill two batches.
 fn with_near_misses(scene: fn()) {
-  buyers: Sql = "insert into account (name, role) select 'y', 'buyer' from generate_series(1, 20)"
-  searches: Sql = """
-    insert into search (buyer_id, name, max_price, min_bedrooms, min_bathrooms, features, area, bounds)
-    select id, 'x', 450000, 0, 0, array[]::text[], {beside}, box(point(-0.3, 51.4), point(0, 51.6))
-    from generate_series(1, 50), account where name = 'y'
-    """
-
-  with_rows([onlookers(4), buyers, searches], scene)
+  with_rows([onlookers(4), crowd(20, "450000", beside, searches_each: 50)], scene)
 }
 
 test "the audience is added up over batches" {
   with_near_misses(() => {
     al = agent("al")
     id = list_house(al)
-    expect count_at(al, id, 450_000) == "null"
-    _ = save(buyer("eve"), 450_000)
-    expect count_at(al, id, 450_000) == "1"
+    expect more_buyers(al, id, 450_000) is none
+    _ = helpers.buyer_up_to("eve", 450_000)
+    expect more_buyers(al, id, 450_000) == 1
   })
 }
 
@@ -153,11 +138,11 @@ test "a buyer who leaves during a question is in both the audience and the count
 
     // The deletion starts later each time, so it lands between each two of the question's steps.
     counts = List.filled_by(30, step => {
-      search_id = save(eve, 450_000)
+      search_id = save_search(eve, 450_000)
       (count, _) = tasks.all(
         () => {
           wait(400ms)
-          count_at(al, id, 450_000)
+          more_buyers(al, id, 450_000)
         },
         () => {
           wait(50ms * step)
@@ -167,7 +152,7 @@ test "a buyer who leaves during a question is in both the audience and the count
       count
     })
 
-    expect Set.of(counts) == Set.of(["null", "4"])
+    expect Set.of(counts) == Set.of([none, some(4)])
   })
 }
 
@@ -182,7 +167,7 @@ type Budgets = List<Budget> where 1 <= it.size <= 6
 fn probe(client: TestClient, listing_id: Int, prices: [Int]) -> List<(Text, Int)> {
   prices.map(price => {
     var body = ""
-    trips = trips_taken(() => body = ask(client, listing_id, price))
+    trips = trips_taken(() => body = ask_about_cut(client, listing_id, price).body)
     (body, trips)
   })
 }
@@ -235,8 +220,8 @@ test "no route tells an agent two far-apart budgets from each other, among four 
       () => ann.post("/searches", search_body(ann, 100_000)),
     )
 
-    _ = ask(al, id, 450_000)
+    _ = ask_about_cut(al, id, 450_000)
     revise(al, id, `{"price":450000}`)
-    _ = ask(al, id, 100_000)
+    _ = ask_about_cut(al, id, 100_000)
   })
 }

@@ -3,7 +3,7 @@
 import json
 import sql
 import server/db { Schema }
-import server/scenarios { TestClient, as_user, set_peer }
+import server/scenarios { Reply, TestClient, as_user, set_peer }
 import server/test_db
 import ./database
 import ./main
@@ -12,10 +12,7 @@ const admin_token: Str = "the admin's token for tests"
 
 pub fn with_server(scene: fn()) { with_rows([], scene) }
 
-pub fn with_rows(inserts: [Sql], scene: fn()) {
-  token = "ADMIN_TOKEN={admin_token}"
-  test_db.run(main.main, database.Migrations.steps, settings: [token], inserts: inserts, scene)
-}
+pub fn with_rows(inserts: [Sql], scene: fn()) { with_settings([], inserts, scene) }
 
 pub fn with_settings(settings: [Str], inserts: [Sql] = [], scene: fn()) {
   token = "ADMIN_TOKEN={admin_token}"
@@ -29,20 +26,29 @@ pub fn with_one_connection(inserts: [Sql] = [], scene: fn()) {
   with_settings(["SQL_POOL=1", "STET_CORES=1"], inserts, scene)
 }
 
+pub const london: Str = `[{"lat":51,"lng":-1},{"lat":51,"lng":1},{"lat":52,"lng":0}]`
+const triangle: Str = `[{"lat":51.4,"lng":-0.3},{"lat":51.4,"lng":0.1},{"lat":51.6,"lng":-0.1}]`
+
 const whole_world: Str = `[{"lat":-90,"lng":-180},{"lat":-90,"lng":0},{"lat":-90,"lng":180},`
   + `{"lat":90,"lng":180},{"lat":90,"lng":0},{"lat":90,"lng":-180}]`
 
-// Buyers who'd like any home anywhere, but whose budget no cut reaches.
-pub fn onlookers(count: Int) -> Sql {
+// Adds buyers whose searches ask for no rooms or features. `max_price` may use the buyer's `id`.
+// Each buyer gets a search before any gets another, so one buyer's ids are far apart.
+pub fn crowd(buyers: Int, max_price: Sql, area: Str = london, searches_each: Int = 1) -> Sql {
   """
     with added as (
-      insert into account (name, role) select 'x', 'buyer' from generate_series(1, {count})
+      insert into account (name, role) select 'x', 'buyer' from generate_series(1, {buyers})
       returning id)
     insert into search (buyer_id, name, max_price, min_bedrooms, min_bathrooms, features, area, bounds)
-    select id, 'x', 1, 0, 0, array[]::text[], {whole_world}, box(point(-180, -90), point(180, 90))
-    from added
+    select id, 'x', {max_price}, 0, 0, array[]::text[], {area}, (
+      select box(point(min(lng), min(lat)), point(max(lng), max(lat)))
+      from json_to_recordset({area}::text::json) corner (lat float8, lng float8))
+    from generate_series(1, {searches_each}) n, added order by n, id
     """
 }
+
+// Buyers who'd like any home anywhere, but whose budget no cut reaches.
+pub fn onlookers(count: Int) -> Sql { crowd(count, "1", whole_world) }
 
 pub fn with_five_onlookers(scene: fn()) { with_rows([onlookers(5)], scene) }
 
@@ -80,8 +86,6 @@ pub fn list_home(client: TestClient, price: Int) -> Int {
   client.post("/listings", listing_body(client, price)).int_at("id")
 }
 
-pub const london: Str = `[{"lat":51,"lng":-1},{"lat":51,"lng":1},{"lat":52,"lng":0}]`
-
 // The home in `listing_body` fits this, if its price does.
 pub fn search_body(client: TestClient, max_price: Int) -> Text {
   `{"name":"For `
@@ -101,25 +105,41 @@ pub fn revise(client: TestClient, listing_id: Int, patch: Str) {
   expect client.patch("/listings/{listing_id}", patch).status() == 200
 }
 
+pub fn ask_about_cut(client: TestClient, listing_id: Int, price: Int) -> Reply {
+  client.get("/listings/{listing_id}/reach?price={price}")
+}
+
+// None if the count is withheld.
+pub fn more_buyers(client: TestClient, listing_id: Int, price: Int) -> Int? {
+  reply = ask_about_cut(client, listing_id, price)
+  if reply.json_at("more_buyers") == "null" { none } else { reply.int_at("more_buyers") }
+}
+
 // Each entry's movement and listing, such as "entered 1".
 pub fn inbox_of(client: TestClient) -> List<Text> {
-  reply = client.get("/inbox")
-  List.filled_by(reply.int_at("items.size"), i => {
-    "{reply.text_at("items.{i}.movement")} {reply.int_at("items.{i}.listing_id")}"
-  })
+  fields_in(client.get("/inbox"), ["movement", "listing_id"])
 }
 
 pub fn results_of(client: TestClient, query: Str = "") -> List<Int> {
-  reply = client.get("/results{query}")
-  List.filled_by(reply.int_at("items.size"), i => reply.int_at("items.{i}.id"))
+  ints_in(client.get("/results{query}"), "id")
 }
 
-// A buyer whose one search asks for no rooms or features.
+// It asks for no rooms or features, unless `needs` has those fields, each after a comma.
+pub fn save_search(
+  client: TestClient,
+  max_price: Int,
+  area: Str = triangle,
+  needs: Str = "",
+) -> Int {
+  body = "\{\"name\":\"x\",\"max_price\":{max_price},\"area\":{area}{needs}}"
+  reply = client.post("/searches", body)
+  expect reply.status() == 201
+  reply.int_at("id")
+}
+
 pub fn buyer_up_to(name: Str, max_price: Int) -> TestClient {
   client = buyer(name)
-  area = `[{"lat":51.4,"lng":-0.3},{"lat":51.4,"lng":0.1},{"lat":51.6,"lng":-0.1}]`
-  body = "\{\"name\":\"x\",\"max_price\":{max_price},\"area\":{area}}"
-  expect client.post("/searches", body).status() == 201
+  _ = save_search(client, max_price)
   client
 }
 
@@ -140,24 +160,29 @@ pub fn set_mark(client: TestClient, listing_id: Int, mark: Str) {
 // Each mark, with its listing and the status and price that it shows, as in "watched 1 sold
 // 470000".
 pub fn marks_of(client: TestClient, query: Str = "") -> List<Text> {
-  fields_of(client, "/marks{query}", ["mark", "listing_id", "home.status", "home.price"])
+  fields_in(client.get("/marks{query}"), ["mark", "listing_id", "home.status", "home.price"])
 }
 
 // Each alert's kind, listing, old price and price, such as "price_cut 1 480000 470000".
 pub fn alerts_of(client: TestClient) -> List<Text> {
-  fields_of(client, "/alerts", ["kind", "listing_id", "old_price", "home.price"])
+  fields_in(client.get("/alerts"), ["kind", "listing_id", "old_price", "home.price"])
 }
 
 pub fn prices_of(client: TestClient, listing_id: Int, query: Str = "") -> List<Int> {
-  reply = client.get("/homes/{listing_id}/prices{query}")
-  List.filled_by(reply.int_at("items.size"), i => reply.int_at("items.{i}.price"))
+  ints_in(client.get("/homes/{listing_id}/prices{query}"), "price")
 }
 
-fn fields_of(client: TestClient, path: Str, fields: [Str]) -> List<Text> {
-  reply = client.get(path)
-  List.filled_by(reply.int_at("items.size"), i => {
-    fields.map(field => reply.text_at("items.{i}.{field}")).join(" ")
-  })
+// `read_item` is given the path of each of a page's items, such as "items.0".
+pub fn map_items<T: Owned>(page: Reply, read_item: fn(Str) -> T) -> List<T> {
+  List.filled_by(page.int_at("items.size"), i => read_item("items.{i}"))
+}
+
+pub fn ints_in(page: Reply, field: Str) -> List<Int> {
+  map_items(page, item => page.int_at("{item}.{field}"))
+}
+
+fn fields_in(page: Reply, fields: [Str]) -> List<Text> {
+  map_items(page, item => fields.map(field => page.text_at("{item}.{field}")).join(" "))
 }
 
 const trip = 400ms

@@ -247,11 +247,8 @@ test "every page of a history agrees with the model" (edits: Edits, last_price: 
     for after in -1..=model.change_count + 1 {
       rest = model.histories[1].filter(past => past.number > after)
       reply = ann.get("/homes/1/prices?limit=2&after={after}")
-      page = List.filled_by(reply.int_at("items.size"), i => {
-        PastPrice {
-          number: reply.int_at("items.{i}.number"),
-          price: reply.int_at("items.{i}.price"),
-        }
+      page = helpers.map_items(reply, item => {
+        PastPrice { number: reply.int_at("{item}.number"), price: reply.int_at("{item}.price") }
       })
 
       // Whatever the model says, each item is a change that offered the home at that price.

@@ -1,18 +1,14 @@
-import sql
 import server/scenarios { TestClient }
 import server/test_db
 import server/two_worlds
 import ./helpers {
-  agent, buyer, inbox_of, list_home, listing_body, onlookers, revise, search_body, search_up_to,
-  trips_taken, with_five_onlookers, with_one_connection, with_server,
+  agent, ask_about_cut, buyer, crowd, inbox_of, list_home, listing_body, more_buyers, onlookers,
+  revise, search_body, search_up_to, trips_taken, with_five_onlookers, with_one_connection,
+  with_server,
 }
 import ./matching { Status }
 
 with scenarios
-
-fn more_buyers(client: TestClient, listing_id: Int, price: Int) -> Int {
-  client.get("/listings/{listing_id}/reach?price={price}").int_at("more_buyers")
-}
 
 test "a cut counts each buyer once, and only those who'd be told of it" {
   with_five_onlookers(() => {
@@ -35,7 +31,7 @@ test "the reply has only the count, and the prices that were compared" {
   with_five_onlookers(() => {
     (ann, al) = (buyer("ann"), agent("al"))
     _ = search_up_to(ann, 450_000)
-    expect al.get("/listings/{list_home(al, 499_900)}/reach?price=449900").body
+    expect ask_about_cut(al, list_home(al, 499_900), 449_900).body
       == `{"from_price":500000,"to_price":450000,"more_buyers":1}`
   })
 }
@@ -52,15 +48,7 @@ test "only a listing's agent may ask, and only about a cut" {
 
 // 300 buyers in London, with two at each thousand from 200,000 to 349,000.
 fn with_crowd(scene: fn()) {
-  buyers: Sql = "insert into account (name, role) select 'x', 'buyer' from generate_series(1, 300)"
-  searches: Sql = """
-    insert into search (buyer_id, name, max_price, min_bedrooms, min_bathrooms, features, area, bounds)
-    select id, 'x', 200000 + id % 150 * 1000, 0, 0, array[]::text[], {helpers.london},
-      box(point(-1, 51), point(1, 52))
-    from account where role = 'buyer'
-    """
-
-  helpers.with_rows([buyers, searches], scene)
+  helpers.with_rows([crowd(300, "200000 + id % 150 * 1000")], scene)
 }
 
 // Lists a home at one price and cuts it to the other. Returns how many buyers that told.
@@ -92,7 +80,9 @@ test "by halving, an agent finds the band of the only budget in reach, and nothi
     var reached = 1, missed = 1_000_000
     while missed - reached > 1 {
       price = (reached + missed) / 2
-      if more_buyers(al, id, price) == 1 { reached = price } else { missed = price }
+      count = more_buyers(al, id, price)
+      expect count is not none
+      if count == 1 { reached = price } else { missed = price }
     }
 
     expect reached == 300_000
@@ -146,7 +136,7 @@ test "the count is how many are told of a cut between the reply's prices" (
       _ = search_up_to(buyers[one.who], one.band * 5000 + one.offset)
     }
 
-    reply = al.get("/listings/{list_home(al, price)}/reach?price={price - discount}")
+    reply = ask_about_cut(al, list_home(al, price), price - discount)
     told = told_of_cut(al, reply.int_at("from_price"), reply.int_at("to_price"))
     expect reply.int_at("more_buyers") == told
   })
@@ -165,7 +155,7 @@ test "an agent can't tell that their changes are reaching a buyer whom no count 
     )
 
     id = list_home(al, 500_000)
-    _ = more_buyers(al, id, 1)
+    expect more_buyers(al, id, 1) is not none
     revise(al, id, `{"status":"sold"}`)
     revise(al, id, `{"status":"for_sale"}`)
   })
@@ -183,9 +173,9 @@ test "an agent can't tell two budgets in one step apart, even by repricing the l
       () => ann.post("/searches", search_body(ann, 454_999)),
     )
 
-    _ = more_buyers(al, id, 452_500)
+    expect more_buyers(al, id, 452_500) is not none
     revise(al, id, `{"price":452500}`)
-    _ = more_buyers(al, id, 400_000)
+    expect more_buyers(al, id, 400_000) is not none
   })
 }
 
@@ -214,9 +204,9 @@ fn trips_to_probe(client: TestClient, price: Int, status: Status, bedrooms: Int)
   id = list_home(client, 320_000)
   [
     trips_taken(() => expect client.post("/listings", body).status() == 201),
-    trips_taken(() => _ = more_buyers(client, id, price)),
+    trips_taken(() => expect more_buyers(client, id, price) is not none),
     trips_taken(() => revise(client, id, body)),
-    trips_taken(() => _ = more_buyers(client, id, 1)),
+    trips_taken(() => expect more_buyers(client, id, 1) is not none),
     trips_taken(() => revise(client, id, `{"price":320000}`)),
   ]
 }

@@ -96,22 +96,16 @@ test "however homes are spread over the ids, the pages have just those that fit"
     }
   }
 
-  inserts.push("insert into account (name, role) values ('ann', 'buyer')")
-  inserts.push("insert into mark select 2, unnest({dismissed}::bigint[]), 'dismissed'")
-
   // With 50 searches, a long run is too many to look up.
-  inserts.push("""
-    insert into search (buyer_id, name, max_price, min_bedrooms, min_bathrooms, features, area, bounds)
-    select 2, 'x', 1, 0, 0, array[]::text[], {helpers.london}, box(point(-1, 51), point(1, 52))
-    from generate_series(1, {each(1, 50)})
-    """)
+  inserts.push(helpers.crowd(1, "1", searches_each: each(1, 50)))
+  inserts.push("insert into mark select 2, unnest({dismissed}::bigint[]), 'dismissed'")
 
   helpers.with_rows(inserts, () => {
     ann = helpers.token_for(helpers.admin(), 2)
     var found = List<Int>(), after = "0"
     loop {
       reply = ann.get("/results?after={after}")
-      for i in 0..reply.int_at("items.size") { found.push(reply.int_at("items.{i}.id")) }
+      found += helpers.ints_in(reply, "id")
       if not reply.body.contains(`"next":"`) { break }
       after = reply.text_at("next")
     }

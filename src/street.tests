@@ -49,7 +49,7 @@ fn expect_exact_edges(block: Block) {
 
     for index, corner in block.corners() {
       id = list_at(al, corner)
-      expect al.get("/listings/{id}/reach?price=400000").int_at("more_buyers") == 2
+      expect helpers.more_buyers(al, id, 400_000) == 2
       revise(al, id, `{"price":400000}`)
       expect results_of(ann) == [id] and results_of(bo) == [id]
 
