@@ -25,19 +25,27 @@ def reprice(listings, seed):
         call(agent, "PATCH", f"/listings/{listing}", {"price": rng.randint(1, 5)}, PORT + seed % 2)
 
 
-def follow(buyer, writers):
-    homes, after, count = set(), 0, 0
+def collect(buyer, path, writers):
+    """Yields each item of an inbox or of alerts as it comes, and clears it on the other copy."""
+    after = 0
     while True:
         was_finished = all(writer.done() for writer in writers)
-        page = call(buyer, "GET", f"/inbox?after={after}")
-        for entry in page["items"]:
-            assert (entry["listing_id"] in homes) == (entry["movement"] == "left"), entry
-            homes ^= {entry["listing_id"]}
-            after, count = entry["number"], count + 1
-        call(buyer, "DELETE", f"/inbox?through={after}", port=PORT + 1)
+        page = call(buyer, "GET", f"{path}?after={after}")
+        for item in page["items"]:
+            yield item
+            after = item["number"]
+        call(buyer, "DELETE", f"{path}?through={after}", port=PORT + 1)
         if was_finished and not page["has_more"]:
-            break
+            return
         time.sleep(0.02)
+
+
+def follow(buyer, writers):
+    homes, count = set(), 0
+    for entry in collect(buyer, "/inbox", writers):
+        assert (entry["listing_id"] in homes) == (entry["movement"] == "left"), entry
+        homes ^= {entry["listing_id"]}
+        count += 1
 
     assert count > 20, "too little happened to show anything"
     assert homes == {home["id"] for home in call(buyer, "GET", "/results")["items"]}
@@ -45,21 +53,13 @@ def follow(buyer, writers):
 
 
 def watch(buyer, writers):
-    prices, after, alerts = {}, 0, []
-    while True:
-        was_finished = all(writer.done() for writer in writers)
-        page = call(buyer, "GET", f"/alerts?after={after}")
-        for alert in page["items"]:
-            before, price = prices.get(alert["listing_id"], HOME["price"]), alert["home"]["price"]
-            assert alert["old_price"] == before != price, alert
-            assert alert["kind"] == ("price_cut" if price < before else "price_rise"), alert
-            prices[alert["listing_id"]] = price
-            after = alert["number"]
-            alerts.append(alert)
-        call(buyer, "DELETE", f"/alerts?through={after}", port=PORT + 1)
-        if was_finished and not page["has_more"]:
-            break
-        time.sleep(0.02)
+    prices, alerts = {}, []
+    for alert in collect(buyer, "/alerts", writers):
+        before, price = prices.get(alert["listing_id"], HOME["price"]), alert["home"]["price"]
+        assert alert["old_price"] == before != price, alert
+        assert alert["kind"] == ("price_cut" if price < before else "price_rise"), alert
+        prices[alert["listing_id"]] = price
+        alerts.append(alert)
 
     assert len(alerts) > 20, "too little happened to show anything"
     marks = call(buyer, "GET", "/marks")["items"]
