@@ -5,17 +5,17 @@ import ./helpers { admin, token_for, with_server, with_token }
 
 with scenarios
 
-test "only the admin adds accounts" {
+test "ADMIN_TOKEN adds accounts, and a stranger can't" {
   with_server(() => {
     ann = `{"name":"ann","role":"buyer"}`
     expect admin().post("/accounts", ann).status() == 201
     expect admin().post("/accounts", `{"name":"ann","role":"landlord"}`).status() == 400
     expect anonymous().post("/accounts", ann).status() == 401
-    expect with_token("eve", "a guess at the admin's token").post("/accounts", ann).status() == 401
+    expect with_token("eve", "a guess at ADMIN_TOKEN").post("/accounts", ann).status() == 401
   })
 }
 
-test "only the admin hands out tokens, and a new token ends the last one" {
+test "no buyer or agent hands out tokens, and a new token ends the last one" {
   with_server(() => {
     (ann, al) = (helpers.buyer("ann"), helpers.agent("al"))
     expect ann.post("/accounts/2/token", "").status() == 403
@@ -135,7 +135,7 @@ test "a revision that's waiting for its turn isn't saved once its token has ende
     al = helpers.agent("al")
     id = helpers.list_home(al, 400_000)
 
-    // Over a slow link, six revisions take longer than the admin's one request.
+    // Over a slow link, six revisions take longer than the one request that replaces the token.
     set_peer("sql", :slow(100ms))
     (_, listings_then) = tasks.all(
       () => tasks.map_index(6, i => al.patch("/listings/{id}", "\{\"price\":{i + 1}}")),

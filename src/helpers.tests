@@ -56,6 +56,7 @@ pub fn with_token(name: Str, token: Str) -> TestClient {
   as_user(name).with_header("authorization", "Bearer {token}")
 }
 
+// Signs in with ADMIN_TOKEN. For an admin with an issued token, use `add_account`.
 pub fn admin() -> TestClient { with_token("admin", admin_token) }
 
 pub fn add_account(name: Str, role: Str) -> TestClient {

@@ -185,7 +185,7 @@ test "an agent's batch of listings doesn't keep another agent waiting for all of
 }
 
 // The requests that take a turn.
-type Writing = listing | revising | saving | changing | deleting
+type Writing = listing | revising | saving | changing | deleting | marking | unmarking
 type FloodSize = Int where 1 <= it <= 25
 
 // Gives a new account a row for each of `count` requests, and returns them with their ids.
@@ -196,6 +196,12 @@ fn Writing.prepare(self, name: Str, count: Int) -> (TestClient, List<Int>) {
   }
 
   client = buyer(name)
+  if self is :marking | :unmarking {
+    (_, listing_ids) = Writing.listing.prepare("agent of {name}", count)
+    for id in listing_ids { set_mark(client, id, "watched") }
+    return (client, listing_ids)
+  }
+
   (client, tasks.map_index(count, _ => search_up_to(client, 400_000)))
 }
 
@@ -207,6 +213,8 @@ fn Writing.send(self, client: TestClient, id: Int) -> MonotonicTime {
     :saving => client.post("/searches", search_body(client, 1))
     :changing => client.patch("/searches/{id}", `{"max_price":1}`)
     :deleting => client.delete("/searches/{id}")
+    :marking => client.put("/marks/{id}", `{"mark":"dismissed"}`)
+    :unmarking => client.delete("/marks/{id}")
   }
 
   expect reply.status() < 300

@@ -224,9 +224,10 @@ test "a history shows nothing of another buyer's mark or search" {
 
 // ## Races
 
-test "whenever a history is read during a sale, a buyer with no mark doesn't see the sale's price" {
+test "whenever a history is read during a sale, a buyer with no mark gets it as it was, or 404" {
   set_time_limit(2m)
   with_one_home((ann, bo, al) => {
+    before = bo.get(history).body
     set_peer("sql", :slow(100ms))
 
     // Now neither has to open a connection.
@@ -240,7 +241,7 @@ test "whenever a history is read during a sale, a buyer with no mark doesn't see
       },
     )
 
-    expect reply.status() == 404 or reply.int_at("items.size") == 1
+    expect reply.status() == 404 or (reply.int_at("items.size") == 1 and reply.body == before)
 
     // The delays span the sale.
     if delay == 0ms { expect reply.status() == 200 }
