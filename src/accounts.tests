@@ -27,6 +27,19 @@ test "no buyer or agent hands out tokens, and a new token ends the last one" {
   })
 }
 
+test "a repeat under one key adds no second account, but does make a new token" {
+  with_server(() => {
+    adding = admin().with_header("idempotency-key", "one")
+    ids = [0, 1].map(_ => adding.post("/accounts", new_account("buyer")).int_at("id"))
+    expect ids == [2, 2]
+
+    issuing = admin().with_header("idempotency-key", "another")
+    tokens = [0, 1].map(_ => issuing.post("/accounts/2/token", "").text_at("token"))
+    expect tokens[0] != tokens[1]
+    expect tokens.map(token => with_token("ann", token).get("/inbox").status()) == [401, 200]
+  })
+}
+
 // ## Admins
 
 fn new_account(role: Str) -> Text { "\{\"name\":\"x\",\"role\":\"{role}\"}" }

@@ -43,6 +43,45 @@ test "a name or an address that's blank or has a NUL is refused, with its field"
   })
 }
 
+test "a name may have 100 characters, and an address 300" {
+  with_one_home((ann, _, al) => {
+    for form in Form.all {
+      longest = "é".repeat(if form.field == "name" { 100 } else { 300 })
+      expect form.send(ann, al, longest).status() is 200 | 201
+      reply = form.send(ann, al, "{longest}é")
+      expect reply.status() == 400 and reply.text_at("field") == form.field
+    }
+  })
+}
+
+test "a blank in an edit is refused after a stranger is, and after a field that's out of range" {
+  with_one_home((_, bo, al) => {
+    expect helpers.agent("bea").patch("/listings/1", `{"address":" "}`).status() == 404
+    expect bo.patch("/searches/1", `{"name":" "}`).status() == 404
+    reply = al.patch("/listings/1", `{"address":" ","price":0}`)
+    expect reply.status() == 400 and reply.text_at("field") == "price"
+
+    revise(al, 1, `{"address":"unsent"}`)
+    expect al.get("/listings/1").text_at("address") == "unsent"
+  })
+}
+
+test "a blank name is refused before a search over the quota is, or a new admin" {
+  with_one_home((ann, _, al) => {
+    for _ in 1..50 { _ = helpers.save_search(ann, 500_000) }
+    di = helpers.add_account("di", "admin")
+    for reply in [
+      Form.new_search.send(ann, al, " "),
+      di.post("/accounts", `{"name":" ","role":"admin"}`),
+    ] {
+      expect reply.status() == 400 and reply.text_at("field") == "name"
+    }
+
+    expect Form.new_search.send(ann, al, "x").status() == 409
+    expect di.post("/accounts", `{"name":"x","role":"admin"}`).status() == 403
+  })
+}
+
 test "a blank that's already saved still shows, and stays through edits that don't send it" {
   inserts: List<Sql> = [
     "insert into account (name, role) values (' ', 'buyer'), (' ', 'agent')",

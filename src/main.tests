@@ -245,3 +245,11 @@ test "however many writes one account has waiting, few go ahead of another's" (
     expect flood_replies.count(at => sent < at < answered) <= 5
   })
 }
+
+test "the server doesn't start without an ADMIN_TOKEN of 16 bytes" {
+  token_setting: List<Str> = each([], ["ADMIN_TOKEN=fifteen-bytes.."])
+  test_db.run(main, database.Migrations.steps, autostart: false, settings: token_setting, () => {
+    ended = scenarios.run_command("")
+    expect ended.exit_code == 2 and ended.stderr.contains("ADMIN_TOKEN")
+  })
+}
