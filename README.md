@@ -147,7 +147,7 @@ The proofs cover what the program decides, and not what Postgres finds or saves.
 
 - They assume that the database finds the searches that might fit a home, says rightly who has
   dismissed it, and keeps both still while a change or a question is worked out. That's only tested.
-  `database_has` in src/audience.stet has the exact assumption.
+  `database_has` in src/audience/assumptions.stet has the exact assumption.
 - They say what a request does if it succeeds. It may still fail, panic or run out of time.
 
 **Areas** (src/area.stet, src/area_meaning.stet)
@@ -170,7 +170,7 @@ The proofs cover what the program decides, and not what Postgres finds or saves.
 - Each home on a page of results fits one of the searches that were read for that page. It's only
   tested that those are the buyer's own, that no home is missing, and that dismissed homes are left out.
 
-**Telling buyers of a change** (src/publishing.stet, src/audience.stet, src/watching.stet, src/main.stet)
+**Telling buyers of a change** (src/publishing.stet, src/audience/announcing.stet, src/watching.stet, src/main.stet)
 
 - No route can add or revise a listing without working out, once, whom to tell. That a revision is the
   one that the agent asked for is only tested.
@@ -180,7 +180,7 @@ The proofs cover what the program decides, and not what Postgres finds or saves.
   with that kind and the entries' number. For any other change it isn't. Finding the watchers and the
   old price, and saving the alerts, is only tested.
 
-**The count for a cut** (src/price_cut.stet, src/audience.stet, src/listings.stet)
+**The count for a cut** (src/price_cut.stet, src/audience/counting.stet, src/listings.stet)
 
 - The reply has both prices, rounded up to multiples of 5,000. Its count is `null` just when the home
   is for sale and its audience is under five. Otherwise it's the number of buyers whose results the home
