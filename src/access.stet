@@ -215,18 +215,23 @@ pub fn marks_to_change(buyer: Buyer, _turn: Turn) -> sql.Writable<Marks> {
 // Every buyer's. package.stet lets only audience.stet call this.
 pub fn all_marks() -> sql.Rows<Marks> { Marks.whole().shared().read_only() }
 
-// ## Inboxes
+// ## Changes
 
 // Every change to a listing, whether or not anyone was told. Its entries and alerts share this
 // one copy. It may be an agent's draft, so package.stet says who may read these.
 //
-// A few listings may have nearly all of them, so leave Postgres no plan that walks them by id:
-// - Ask for one listing's as a range of `(listing_id, id)`, in that order. Given `listing_id =`, or
-//   a bound on `id` alone, it may look for them among every listing's.
-// - To join them by id, use a lateral subquery with a limit, which it can't turn into a merge.
+// The obvious statements on this table can time out. src/changes.stet has those that don't.
 pub type Changes {}
 
 Changes is tables.Shared { name = "change" }
+
+pub fn changes() -> sql.Rows<Changes> { Changes.rows().read_only() }
+pub fn changes_to_add(_turn: Turn) -> sql.Writable<Changes, sql.Everyone> { Changes.rows() }
+
+// The changes that left a home for sale, which any buyer could have seen.
+pub fn offers() -> sql.Rows<Changes> { Changes.rows().read_only().where("status = 'for_sale'") }
+
+// ## Inboxes
 
 pub type InboxEntries {}
 
@@ -234,12 +239,6 @@ InboxEntries is tables.OfMember {
   name = "inbox_entry"
   member_column = "buyer_id"
 }
-
-pub fn changes() -> sql.Rows<Changes> { Changes.rows().read_only() }
-pub fn changes_to_add(_turn: Turn) -> sql.Writable<Changes, sql.Everyone> { Changes.rows() }
-
-// The changes that left a home for sale, which any buyer could have seen.
-pub fn offers() -> sql.Rows<Changes> { Changes.rows().read_only().where("status = 'for_sale'") }
 
 pub fn own_inbox(buyer: Buyer) -> sql.Rows<InboxEntries> { InboxEntries.readable(buyer.owner) }
 

@@ -5,6 +5,7 @@ import server/db { Tx }
 import server/http
 import server/verbs { Verbs }
 import ./access { Buyer, Identity }
+import ./changes
 import ./inbox { Collected, Wanted }
 import ./matching { Home, Price }
 import ./watching { AlertKind }
@@ -27,10 +28,11 @@ data Alert is Json, Row {
 data Alerts is Json { items: List<Alert>, has_more: Bool }
 
 fn collect(buyer: Buyer, wanted: Wanted) -> Alerts {
+  its_change = changes.numbered<Alert>("alert.change_id")
   var items = db.all<Alert>("""
     select alert.change_id as number, alert.kind, alert.old_price, change.*
     from {access.own_alerts(buyer)} cross join lateral (
-      select * from {access.changes()} where change.id = alert.change_id limit 1) change
+      select * from {access.changes()} {its_change}) change
     where alert.change_id > {wanted.after}
     order by alert.change_id limit {wanted.limit + 1}
     """)

@@ -10,6 +10,7 @@ import server/db { Tx }
 import server/row
 import ./access { Turn }
 import ./area
+import ./changes
 import ./matching { Criteria, Home, Movement, SavedSearch, Tally }
 import ./price_cut { Cut }
 import ./watching { AlertKind }

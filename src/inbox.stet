@@ -5,6 +5,7 @@ import server/db { Tx }
 import server/http
 import server/verbs { Verbs }
 import ./access { Buyer, Identity }
+import ./changes
 import ./matching { Home, Movement }
 
 pub fn add_routes(edit router: http.Router<Identity>) {
@@ -23,10 +24,11 @@ data Entries is Json { items: List<Entry>, has_more: Bool }
 // Oldest first. A change gets its number during its turn, so none can turn up later behind one that
 // the buyer has already seen.
 fn collect(buyer: Buyer, wanted: Wanted) -> Entries {
+  its_change = changes.numbered<Entry>("inbox_entry.change_id")
   var items = db.all<Entry>("""
     select inbox_entry.change_id as number, inbox_entry.movement, change.*
     from {access.own_inbox(buyer)} cross join lateral (
-      select * from {access.changes()} where change.id = inbox_entry.change_id limit 1) change
+      select * from {access.changes()} {its_change}) change
     where inbox_entry.change_id > {wanted.after}
     order by inbox_entry.change_id limit {wanted.limit + 1}
     """)

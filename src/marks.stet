@@ -9,6 +9,7 @@ import server/row
 import server/row_ids { Id }
 import server/verbs { Verbs }
 import ./access { Buyer, Identity, Listings }
+import ./changes
 import ./matching { Home }
 
 pub fn add_routes(edit router: http.Router<Identity>) {
@@ -26,16 +27,16 @@ MarkedHome is row_ids.Searchable { skip home }
 
 // A home is shown as it was last for sale, or as the next change left it, which took it off the
 // market. Any later change is the agent's draft, and so is the listing's own row.
+// src/changes.stet says why the home's changes are asked for as a range.
 fn marked_homes(buyer: Buyer) -> sql.Rows<MarkedHome> {
+  last_offer = changes.last_offer<MarkedHome>("mark.listing_id")
   """
     select mark.listing_id, mark.mark, address, price, bedrooms, bathrooms, features, lat, lng, status
     from {access.own_marks(buyer)} cross join lateral (
       select * from (
         select * from {access.changes()}
         where (change.listing_id, change.id) >= (mark.listing_id, (
-            select offer.id from {access.offers()} offer
-            where offer.listing_id between mark.listing_id and mark.listing_id
-            order by offer.listing_id desc, offer.id desc limit 1))
+            select offer.id from {access.offers()} offer {last_offer}))
           and change.listing_id <= mark.listing_id
         order by change.listing_id, change.id limit 2) published
       order by published.id desc limit 1) home

@@ -7,6 +7,7 @@ import server/http
 import server/row_ids { Id }
 import server/verbs { Verbs }
 import ./access { Buyer, Identity, Listings }
+import ./changes
 import ./inbox { Wanted }
 import ./marks
 import ./matching { Price }
@@ -32,16 +33,15 @@ fn show_history(buyer: Buyer, edit tx: Tx, listing_id: Id<Listings>, wanted: Wan
 
 // A page is read from the last offer up to `after`, since that has the price to compare with.
 // The order is the subquery's. With one outside it, Postgres would plan to read every offer.
+// src/changes.stet says why the home's offers are asked for as a range.
 fn read_prices(edit tx: Tx, listing_id: Id<Listings>, after: Int, limit: Int) -> List<NewPrice> {
   offers = access.offers()
+  last_offer = changes.last_offer<NewPrice>("{listing_id}", up_to: after)
   tx.all<NewPrice>("""
     select id as number, at, price from (
       select *, lag(price) over (order by listing_id, id) as price_before from {offers}
       where (change.listing_id, change.id) >= ({listing_id}, coalesce((
-          select earlier.id from {offers} earlier
-          where (earlier.listing_id, earlier.id) <= ({listing_id}, {after})
-            and earlier.listing_id >= {listing_id}
-          order by earlier.listing_id desc, earlier.id desc limit 1), 0))
+          select offer.id from {offers} offer {last_offer}), 0))
         and change.listing_id <= {listing_id}
       order by listing_id, id) offer
     where id > {after} and price is distinct from price_before

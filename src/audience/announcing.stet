@@ -56,13 +56,11 @@ fn deliver(edit tx: Tx, turn: Turn, change_id: Int, news: Map<Int, Movement>) {
 
 // A home that was never for sale has no old price, but nor can it have a watcher.
 fn alert_watchers(edit tx: Tx, turn: Turn, listing_id: Int, change_id: Int, kind: AlertKind) {
+  last_offer = changes.last_offer<AlertKind>("{listing_id}", up_to: change_id - 1)
   tx.execute("""
     insert into {access.all_alerts(turn)} (buyer_id, change_id, kind, old_price)
     select mark.buyer_id, {change_id}, {kind}, (
-      select change.price from {access.changes_to_add(turn)}
-      where (change.listing_id, change.id) < ({listing_id}, {change_id})
-        and change.listing_id >= {listing_id} and change.status = 'for_sale'
-      order by change.listing_id desc, change.id desc limit 1)
+      select offer.price from {access.offers()} offer {last_offer})
     from {access.all_marks()} where mark.listing_id = {listing_id} and mark.mark = 'watched'
     """)
 }
