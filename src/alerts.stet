@@ -6,8 +6,8 @@ import server/http
 import server/verbs { Verbs }
 import ./access { Buyer, Identity }
 import ./changes
-import ./inbox { Collected, Wanted }
 import ./matching { Home, Price }
+import ./paging { Collected, NumberedPage, PageQuery }
 import ./watching { AlertKind }
 
 pub fn add_routes(edit router: http.Router<Identity>) {
@@ -25,21 +25,15 @@ data Alert is Json, Row {
   home: Home,
 }
 
-data Alerts is Json { items: List<Alert>, has_more: Bool }
-
-fn collect(buyer: Buyer, wanted: Wanted) -> Alerts {
+fn collect(buyer: Buyer, query: PageQuery) -> NumberedPage<Alert> {
   its_change = changes.numbered<Alert>("alert.change_id")
-  var items = db.all<Alert>("""
+  paging.read_page(query, count => db.all<Alert>("""
     select alert.change_id as number, alert.kind, alert.old_price, change.*
     from {access.own_alerts(buyer)} cross join lateral (
       select * from {access.changes()} {its_change}) change
-    where alert.change_id > {wanted.after}
-    order by alert.change_id limit {wanted.limit + 1}
-    """)
-
-  has_more = items.size > wanted.limit
-  items.truncate(wanted.limit)
-  Alerts { items, has_more }
+    where alert.change_id > {query.after}
+    order by alert.change_id limit {count}
+    """))
 }
 
 fn clear(buyer: Buyer, edit tx: Tx, collected: Collected) {

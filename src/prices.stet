@@ -8,27 +8,28 @@ import server/row_ids { Id }
 import server/verbs { Verbs }
 import ./access { Buyer, Identity, Listings }
 import ./changes
-import ./inbox { Wanted }
 import ./marks
 import ./matching { Price }
+import ./paging { NumberedPage, PageQuery }
 
 pub fn add_routes(edit router: http.Router<Identity>) {
   router.query("GET /homes/:listing_id/prices", show_history)
 }
 
 data NewPrice is Json, Row { number: Int, at: Moment, price: Price }
-data History is Json { items: List<NewPrice>, has_more: Bool }
 
-fn show_history(buyer: Buyer, edit tx: Tx, listing_id: Id<Listings>, wanted: Wanted) -> History {
+fn show_history(
+  buyer: Buyer,
+  edit tx: Tx,
+  listing_id: Id<Listings>,
+  query: PageQuery,
+) -> NumberedPage<NewPrice> {
   // A home's prices are only read for a buyer who could mark it.
   claim before read_prices(_, read_id, _, _) { marks.may_mark(_, buyer, read_id) returned true }
 
   if not marks.may_mark(edit tx, buyer, listing_id) { fail error.not_found() }
 
-  var items = read_prices(edit tx, listing_id, wanted.after, wanted.limit + 1)
-  has_more = items.size > wanted.limit
-  items.truncate(wanted.limit)
-  History { items, has_more }
+  paging.read_page(query, count => read_prices(edit tx, listing_id, query.after, count))
 }
 
 // A page is read from the last offer up to `after`, since that has the price to compare with.

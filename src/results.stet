@@ -7,6 +7,7 @@ import server/row
 import server/verbs { Verbs }
 import ./access { Buyer, Identity, Listings, Searches }
 import ./matching { Criteria }
+import ./paging { PageQuery }
 import ./publishing { Listing }
 
 pub fn add_routes(edit router: http.Router<Identity>) {
@@ -14,16 +15,14 @@ pub fn add_routes(edit router: http.Router<Identity>) {
   router.with(http.Options { time_limit: 30s }, slow => slow.query("GET /results", list_results))
 }
 
-type Limit = Int where 1 <= it <= 100
-
-data Wanted is http.Query { search_id: Int? = none, after: Int = 0, limit: Limit = 100 }
+data Filter is http.Query { search_id: Int? = none }
 
 // Listings are read and tested a batch at a time, which bounds how long a request holds its core.
 // One that has tested `max_tested` ends its page early, and the next page goes on from there.
 const batch_size = 250
 const max_tested = 10_000
 
-fn list_results(buyer: Buyer, edit tx: Tx, wanted: Wanted) -> Page<Listing> {
+fn list_results(buyer: Buyer, edit tx: Tx, filter: Filter, query: PageQuery) -> Page<Listing> {
   // Whatever the statement below finds, no home is shown unless it fits a search.
   claim if succeeds {
     any read_criteria(_, _) returned asked {
@@ -34,16 +33,16 @@ fn list_results(buyer: Buyer, edit tx: Tx, wanted: Wanted) -> Page<Listing> {
   }
 
   var searches = access.own_searches(buyer)
-  if wanted.search_id is some(id) { searches = searches.where("id = {id}") }
+  if filter.search_id is some(id) { searches = searches.where("id = {id}") }
   criteria = read_criteria(edit tx, searches)
-  if criteria.is_empty() and wanted.search_id is not none { fail error.not_found() }
+  if criteria.is_empty() and filter.search_id is not none { fail error.not_found() }
 
-  var items = List<Listing>(), last_read = wanted.after, tested_count = 0
-  var scan = Scan { after: wanted.after }
+  var items = List<Listing>(), last_read = query.after, tested_count = 0
+  var scan = Scan { after: query.after }
   while scan.next_batch(edit tx, buyer, searches) is some(candidates) {
     for listing in candidates {
       if criteria.any(each => matching.fits(listing.home.value, each)) {
-        if items.size == wanted.limit { return Page { items, next: "{last_read}" } }
+        if items.size == query.limit { return Page { items, next: "{last_read}" } }
         items.push(listing)
       }
 
