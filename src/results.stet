@@ -17,13 +17,26 @@ pub fn add_routes(edit router: http.Router<Identity>) {
 
 data Filter is http.Query { search_id: Int? = none }
 
-// Listings are read and tested a batch at a time, which bounds how long a request holds its core.
-// One that has tested `max_tested` ends its page early, and the next page goes on from there.
+// A page is filled from candidates, which are the homes that SQL can't rule out. Of these four
+// numbers, only `max_tested` can change a reply. The rest are for speed.
+//
+// Candidates are read this many at a time, which bounds how long a request holds its core. It's
+// more than the largest page, so where most of them fit, one batch is enough.
 const batch_size = 250
+
+// A page ends early once it has tested this many candidates, and the next goes on from there.
 const max_tested = 10_000
 
+// Homes count as crowded while this many ids fill a batch, so while 1 in 80 is a candidate. It's
+// also the most ids that are walked to find out that they aren't.
+const stretch_size = 20_000
+
+// A lookup by location gives up past this many homes. It's the same as `max_tested`, since a page
+// pays for the whole lookup, and could test no more than that.
+const max_looked_up = 10_000
+
 fn list_results(buyer: Buyer, edit tx: Tx, filter: Filter, query: PageQuery) -> Page<Listing> {
-  // Whatever the statement below finds, no home is shown unless it fits a search.
+  // Whatever `read_candidates` finds, no home is shown unless it fits a search.
   claim if succeeds {
     any read_criteria(_, _) returned asked {
       every listing in result.items {
@@ -37,76 +50,105 @@ fn list_results(buyer: Buyer, edit tx: Tx, filter: Filter, query: PageQuery) -> 
   criteria = read_criteria(edit tx, searches)
   if criteria.is_empty() and filter.search_id is not none { fail error.not_found() }
 
-  var items = List<Listing>(), last_read = query.after, tested_count = 0
-  var scan = Scan { after: query.after }
-  while scan.next_batch(edit tx, buyer, searches) is some(candidates) {
-    for listing in candidates {
-      if criteria.any(each => matching.fits(listing.home.value, each)) {
-        if items.size == query.limit { return Page { items, next: "{last_read}" } }
-        items.push(listing)
-      }
-
-      last_read = listing.id.value
-      tested_count += 1
-      if tested_count == max_tested { return Page { items, next: "{last_read}" } }
-    }
-  }
-
-  Page { items, next: none }
+  var page = OpenPage { criteria, limit: query.limit, last_tested: query.after }
+  var scan = Scan { buyer, searches, after: query.after }
+  scan.fill(edit tx, edit page)
+  Page { items: page.items, next: if page.has_ended { "{page.last_tested}" } else { none } }
 }
 
 fn read_criteria(edit tx: Tx, searches: sql.Rows<Searches>) -> List<Criteria> {
   tx.all<Criteria>("select * from {searches}")
 }
 
+// ## Testing the candidates
+
+// It has ended once the rest of the candidates are for the next page.
+type OpenPage {
+  criteria: List<Criteria>,
+  limit: Int,
+  last_tested: Int,
+  tested_count: Int = 0,
+  items: List<Listing> = [],
+  has_ended: Bool = false,
+}
+  claim every listing in @items {
+    any each in @criteria { matching.fits(listing.home.value, each) }
+  }
+
+fn OpenPage.add(edit self, take candidates: List<Listing>) {
+  for listing in take candidates {
+    id = listing.id.value
+    if @criteria.any(each => matching.fits(listing.home.value, each)) {
+      if @items.size == @limit {
+        @has_ended = true
+        return
+      }
+
+      @items.push(listing)
+    }
+
+    @last_tested = id
+    @tested_count += 1
+    if @tested_count == max_tested {
+      @has_ended = true
+      return
+    }
+  }
+}
+
 // ## Finding the candidates
+
+// Reads candidates in order of id. It has read all of those up to `after`.
+type Scan { buyer: read Buyer, searches: read sql.Rows<Searches>, after: Int }
 
 // Where homes are crowded, it's quickest to walk the listings by id, and where they're few, to look
 // them up by location. Postgres can't tell which it is. So a scan walks a stretch of ids at a time,
 // until one doesn't fill a batch. It then looks the rest up, or walks on if there are too many.
-type Scan { after: Int, stage: Stage = :in_stretches }
-type Stage = in_stretches | choosing | among(List<Int>) | walking
+fn Scan.fill(edit self, edit tx: Tx, edit page: OpenPage) {
+  for_sale = access.listings_for_sale(@buyer)
+  while not @is_finished(page) {
+    stretch_end = @after.saturating_add(stretch_size)
+    if @read_batch(edit tx, edit page, for_sale, stretch_end) is :short { break }
+  }
 
-const stretch_size = 20_000
-const max_looked_up = 10_000
+  if @is_finished(page) { return }
 
-// Candidates come in order of id. A batch may be short or empty, and only none ends them.
-fn Scan.next_batch(
+  match look_up_nearby(edit tx, @buyer, @searches) {
+    some(nearby) => for ids in nearby.filter(id => id > @after).chunks(batch_size) {
+      _ = @read_batch(edit tx, edit page, for_sale.where("id = any({ids})"), ids[ids.size - 1])
+      if page.has_ended { return }
+    }
+    none => while not @is_finished(page) {
+      _ = @read_batch(edit tx, edit page, for_sale, Int.max_value())
+    }
+  }
+}
+
+fn Scan.is_finished(self, page: OpenPage) -> Bool { page.has_ended or @after == Int.max_value() }
+
+type Batch = full | short
+
+// Gives the page the next batch of candidates among these listings, with ids up to `end`.
+fn Scan.read_batch(
   edit self,
   edit tx: Tx,
-  buyer: Buyer,
-  searches: sql.Rows<Searches>,
-) -> List<Listing>? {
-  if @after == Int.max_value() { return none }
-  if @stage is :choosing { @stage = choose_stage(edit tx, buyer, searches) }
-
-  // The batch is from the listings up to `end`.
-  var listings = access.listings_for_sale(buyer), end = Int.max_value()
-  match @stage {
-    :in_stretches => end = @after.saturating_add(stretch_size)
-    :among(ids) => {
-      next_ids = ids[ids.partition_point(id => id <= @after)..].first_items(batch_size)
-      end = try next_ids.last()
-      listings = listings.where("id = any({next_ids})")
-    }
-    else => {}
-  }
-
-  batch = read_candidates(edit tx, buyer, searches, listings.where("id > {@after} and id <= {end}"))
-  if batch.size == batch_size {
-    @after = batch[batch_size - 1].id.value
-  } else {
-    @after = end
-    if @stage is :in_stretches { @stage = :choosing }
-  }
-
-  batch
+  edit page: OpenPage,
+  listings: sql.Rows<Listings>,
+  end: Int,
+) -> Batch {
+  in_range = listings.where("id > {@after} and id <= {end}")
+  candidates = read_candidates(edit tx, @buyer, @searches, in_range)
+  is_full = candidates.size == batch_size
+  @after = if is_full { candidates[batch_size - 1].id.value } else { end }
+  page.add(candidates)
+  if is_full { :full } else { :short }
 }
 
 data Nearby is Row { listing_ids: List<Int>? }
 
-// A home is found once for each box that it's in. The offset has Postgres start from the searches.
-fn choose_stage(edit tx: Tx, buyer: Buyer, searches: sql.Rows<Searches>) -> Stage {
+// The ids of the homes in the searches' boxes, in order, or none if there are too many. A home
+// counts once for each box that it's in. The offset has Postgres start from the searches.
+fn look_up_nearby(edit tx: Tx, buyer: Buyer, searches: sql.Rows<Searches>) -> List<Int>? {
   nearby = row.required(tx.one<Nearby>("""
     select array_agg(id) as listing_ids from (
       select home.id from {searches} cross join lateral (
@@ -116,7 +158,7 @@ fn choose_stage(edit tx: Tx, buyer: Buyer, searches: sql.Rows<Searches>) -> Stag
     """))
 
   ids = nearby.listing_ids else []
-  if ids.size > max_looked_up { :walking } else { :among(Set.of(ids).keys().sorted()) }
+  if ids.size > max_looked_up { none } else { Set.of(ids).keys().sorted() }
 }
 
 // This leaves out dismissed homes. Otherwise it only narrows the field, and `matching.fits`
