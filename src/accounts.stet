@@ -7,7 +7,7 @@ import server/http { Created, Staff }
 import server/row
 import server/verbs { Verbs }
 import ./access { Identity, Role }
-import ./blanks
+import ./free_text { Name }
 
 pub fn add_routes(edit router: http.Router<Identity>) {
   router.change("POST /accounts", add_account)
@@ -16,13 +16,11 @@ pub fn add_routes(edit router: http.Router<Identity>) {
   router.change("POST /accounts/:id/token", replace_token, key: :ignored)
 }
 
-type Name = Text where 1 <= it.char_count() <= 100
-
 data NewAccount is Json { name: Name, role: Role }
 data Added is Json, Row { id: Int }
 
 fn add_account(admin: Staff<Identity>, edit tx: Tx, new: NewAccount) -> Created<Added> {
-  blanks.refuse("name", new.name)
+  free_text.validate("name", new.name)
   accounts = access.accounts_to_add(edit tx, admin, new.role)
   Created(row.required(tx.execute_one<Added>("""
     insert into {accounts} (name, role) values ({new.name}, {new.role}) returning *

@@ -1,5 +1,6 @@
 // Agents add listings, revise them, and ask what a price cut would do.
 import error
+import json
 import server/db { Page, Tx }
 import server/http { Created }
 import server/owned
@@ -7,7 +8,7 @@ import server/row_ids { Id }
 import server/verbs { Verbs }
 import ./access { Agent, Identity, Listings }
 import ./audience
-import ./blanks
+import ./free_text
 import ./matching { Home, Price, SavedSearch }
 import ./price_cut { Cut, Reach }
 import ./publishing { Listing }
@@ -34,15 +35,21 @@ fn show_listing(agent: Agent, id: Id<Listings>) -> Listing {
 }
 
 fn add_listing(agent: Agent, edit tx: Tx, home: Home) -> Created<Listing> {
-  blanks.refuse("address", home.address)
+  free_text.validate("address", home.address)
   Created(publishing.add(edit tx, agent, home))
 }
 
-fn revise_listing(agent: Agent, edit tx: Tx, id: Id<Listings>, patch: http.Patch<Home>) -> Listing {
+fn revise_listing(
+  agent: Agent,
+  edit tx: Tx,
+  id: Id<Listings>,
+  body: http.Later<json.Doc>,
+  patch: http.Patch<Home>,
+) -> Listing {
   publishing.revise(edit tx, agent, id, home => {
-    // Only an address that's sent is checked, so a good one stands in for the one that's saved.
-    blanks.refuse("address", patch.applied_to(Home { ..home, address: "unsent" }).address)
-    patch.applied_to(home)
+    revised = patch.applied_to(home)
+    free_text.validate_if_sent("address", body)
+    revised
   })
 }
 

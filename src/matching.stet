@@ -2,6 +2,7 @@
 import json { Json }
 import sql { Row }
 import ./area { Area, Point }
+import ./free_text { Address }
 
 // In whole units of the market's one currency.
 pub type Price = Int where 1 <= it <= 1_000_000_000_000
@@ -15,7 +16,6 @@ fn is_feature(text: Str) -> Bool {
   1 <= text.size <= 40 and text.bytes.all(byte => byte is 'a'..='z' | '0'..='9' | '_')
 }
 
-pub type Address = Text where 1 <= it.char_count() <= 300
 pub type Status = for_sale | withdrawn | sold
 pub Status is Json
 pub Status is Row

@@ -11,7 +11,7 @@ import server/row_ids { Id }
 import server/verbs { Verbs }
 import ./access { Buyer, Identity, Searches }
 import ./area
-import ./blanks
+import ./free_text { Name }
 import ./matching { Criteria }
 
 pub fn add_routes(edit router: http.Router<Identity>) {
@@ -23,8 +23,6 @@ pub fn add_routes(edit router: http.Router<Identity>) {
 }
 
 const max_searches_per_buyer = 50
-
-type Name = Text where 1 <= it.char_count() <= 100
 
 // All that a buyer says in a search.
 data Terms is Json, Row { name: Name, wanted: Flat<Criteria> }
@@ -39,7 +37,7 @@ fn show_search(buyer: Buyer, id: Id<Searches>) -> Search {
 }
 
 fn save_search(buyer: Buyer, edit tx: Tx, terms: Terms) -> Created<Search> {
-  blanks.refuse("name", terms.name)
+  free_text.validate("name", terms.name)
   searches = access.searches_to_change(buyer, access.take_turn(edit tx, buyer.identity))
   if row.required(tx.one<Int>("select count(*) from {searches}")) >= max_searches_per_buyer {
     fail error.conflict(
@@ -57,13 +55,18 @@ fn save_search(buyer: Buyer, edit tx: Tx, terms: Terms) -> Created<Search> {
     """)))
 }
 
-fn change_search(buyer: Buyer, edit tx: Tx, id: Id<Searches>, patch: http.Patch<Terms>) -> Search {
+fn change_search(
+  buyer: Buyer,
+  edit tx: Tx,
+  id: Id<Searches>,
+  body: http.Later<json.Doc>,
+  patch: http.Patch<Terms>,
+) -> Search {
   searches = access.searches_to_change(buyer, access.take_turn(edit tx, buyer.identity))
   before = error.found(tx.find<Search>(searches, id))
-
-  // Only a name that's sent is checked, so a good one stands in for the one that's saved.
-  blanks.refuse("name", patch.applied_to(Terms { ..before.terms.value, name: "unsent" }).name)
   terms = patch.applied_to(before.terms.value)
+  free_text.validate_if_sent("name", body)
+
   after = Search { id, terms: Flat(terms) }
   tx.save(searches, before, after)
   tx.must_change("update {searches} set bounds = {bounds_of(terms.wanted.value)} where id = {id}")
