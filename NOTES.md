@@ -49,8 +49,8 @@
 - A buyer or an agent may send 50 requests a second to each copy of the server, in bursts of up to
   1,000, and gets 429 past that. A body may have 64 KiB.
 - A name has up to 100 characters, and an address up to 300. One that's sent gets 400 with its `field` if
-  it's longer, has a NUL or is blank. Only space, tab, line feed and carriage return count as blank, and
-  so does no text at all. Any other is kept exactly as sent.
+  it's longer, is empty, has a NUL or is all blanks. Only space, tab, line feed and carriage return count
+  as blanks. Any other is kept exactly as sent.
 
 **Searches and listings**
 - A price is a whole number from 1 to 10^12, in one currency. A price that equals the limit fits.

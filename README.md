@@ -1,58 +1,88 @@
 # Saved Home Searches
 
-An HTTP service that runs matching in reverse. Buyers save searches, agents add and revise listings,
-and each change puts one entry in the inbox of each buyer whose results the home has entered or left.
+This is an HTTP service that tells home buyers when a listing starts or stops fitting what they want.
+Buyers save searches, each with a price limit, room counts, features and an area on the map. Agents add
+and revise listings. Each change puts one entry in the inbox of every buyer whose results the home has
+entered or left.
+
 A buyer can also watch a home, dismiss it, or read its price history. An agent can ask how many more
 buyers a price cut would reach. NOTES.md has the finer rules.
 
-## Running it
+## Trying it
 
-It needs Postgres 14 or later. `stet build` writes the program to tmp/main, and then:
+You need Stet, Postgres 14 or later, openssl, and curl 7.82 or later. Run `stet build` in this folder,
+which writes the program to tmp/main. Then paste the rest of this section's commands into bash. The
+comments show what each one prints.
+
+First start the server on a new, empty database, and wait until it answers.
 
     export ADMIN_TOKEN=$(openssl rand -hex 16)
-    kit/bin/with-database tmp/main &
+    DATA=$(mktemp -d) kit/bin/with-database tmp/main > tmp/main.log 2>&1 &
+    SERVER=$!
+    curl -fs -o /dev/null --retry 60 --retry-delay 1 --retry-connrefused 127.0.0.1:8080/healthz
+    api() { curl -sS "127.0.0.1:8080$2" -H "Authorization: Bearer $1" "${@:3}"; echo; }
 
-That serves http://127.0.0.1:8080 on a development database. For your own, set DATABASE_URL and run
-the program by itself. It makes its tables, and any number of copies can share them. HOST and PORT
-say where it listens, and HOSTS lists the names that it answers to.
+Nobody can sign up. An admin adds each account, and gives it a token.
 
-    api() { curl -s "127.0.0.1:8080$2" -H "Authorization: Bearer $1" "${@:3}"; echo; }
-
-    api $ADMIN_TOKEN /accounts --json '{"name": "Ann", "role": "buyer"}'    # {"id":2}
-    api $ADMIN_TOKEN /accounts --json '{"name": "Al", "role": "agent"}'     # {"id":3}
+    api $ADMIN_TOKEN /accounts --json '{"name": "Ann", "role": "buyer"}'
+    # {"id":2}
+    api $ADMIN_TOKEN /accounts --json '{"name": "Al", "role": "agent"}'
+    # {"id":3}
     BUYER=$(api $ADMIN_TOKEN /accounts/2/token -X POST | cut -d'"' -f4)
     AGENT=$(api $ADMIN_TOKEN /accounts/3/token -X POST | cut -d'"' -f4)
+
+Ann saves a search, and Al lists a home that's over her limit.
 
     api $BUYER /searches --json '{"name": "London", "max_price": 450000,
       "min_bedrooms": 2, "min_bathrooms": 1, "features": ["garden"],
       "area": [{"lat": 51.4, "lng": -0.3}, {"lat": 51.4, "lng": 0.1}, {"lat": 51.6, "lng": -0.1}]}'
+    # {"id":1,"name":"London",…}
     api $AGENT /listings --json '{"address": "1 Elm Street", "price": 480000,
       "bedrooms": 3, "bathrooms": 1, "features": ["garden", "garage"],
       "location": {"lat": 51.5, "lng": -0.1}}'
+    # {"id":1,"address":"1 Elm Street",…,"status":"for_sale"}
+
+Al asks how many more buyers a cut would reach. The count is withheld, because Ann is the only buyer who
+is looking. He cuts the price anyway, so she gets an entry in her inbox, which she reads and clears.
 
     api $AGENT '/listings/1/reach?price=450000'
     # {"from_price":480000,"to_price":450000,"more_buyers":null}
     api $AGENT /listings/1 -X PATCH --json '{"price": 450000}'
+    # {"id":1,"address":"1 Elm Street","price":450000,…}
     api $BUYER /inbox
     # {"items":[{"number":2,"movement":"entered","at":"…","listing_id":1,"home":{…}}],"has_more":false}
     api $BUYER '/inbox?through=2' -X DELETE
 
-The count is `null` there because Ann is the only buyer looking, as "Asking about a cut" explains.
-
-Ann likes the home, so she watches it, and is alerted to the next cut:
+Ann likes the home, so she watches it, and is alerted to the next cut.
 
     api $BUYER /marks/1 -X PUT --json '{"mark": "watched"}'
     # {"listing_id":1,"mark":"watched","home":{…}}
     api $AGENT /listings/1 -X PATCH --json '{"price": 445000}'
+    # {"id":1,"address":"1 Elm Street","price":445000,…}
     api $BUYER /alerts
     # {"items":[{"number":3,"kind":"price_cut","at":"…","listing_id":1,"old_price":450000,"home":{…}}],…}
     api $BUYER '/alerts?through=3' -X DELETE
 
-Before she makes an offer, she reads its price history, which goes back to before she watched it:
+Before she makes an offer, she reads its price history, which goes back to before she watched it.
 
     api $BUYER /homes/1/prices
-    # {"items":[{"number":1,"at":"…","price":480000},{"number":2,"at":"…","price":450000},
-    #   {"number":3,"at":"…","price":445000}],"has_more":false}
+    # {"items":[{"number":1,…,"price":480000},{…,"price":450000},{…,"price":445000}],"has_more":false}
+
+When you've finished, stop the server, which stops its database too. Its log is in tmp/main.log.
+
+    kill $SERVER
+
+## Running it
+
+To use a database of your own, run the program by itself with these settings in its environment. It makes
+its tables, and any number of copies can share them.
+
+| Setting | What it's for |
+|-|-|
+| DATABASE_URL | It's the address of the Postgres database |
+| ADMIN_TOKEN | It's the first admin's token. Unless it has 16 bytes or more, the program exits with status 2 |
+| HOST, PORT | They say where the server listens, which is 127.0.0.1:8080 if they aren't set |
+| HOSTS | It lists the names that the server answers to |
 
 ## Routes
 
@@ -62,20 +92,25 @@ Before she makes an offer, she reads its price history, which goes back to befor
 | Admin | `POST /accounts/:id/token` | Gives the account a new token, which ends its last one |
 | Buyer | `POST /searches`, `GET /searches` | Saves a search, or lists their own. It needs a `name`, a `max_price` and an `area` |
 | Buyer | `GET`, `PATCH`, `DELETE /searches/:id` | Shows, changes or deletes one |
-| Buyer | `GET /results` | The homes that fit any of their searches now, or just the one in `?search_id=` |
-| Buyer | `GET /inbox?after=NUMBER` | The entries after that one, oldest first. A `movement` is `entered` or `left` |
+| Buyer | `GET /results` | Lists the homes that fit any of their searches now, or just the one in `?search_id=` |
+| Buyer | `GET /inbox?after=NUMBER` | Lists the entries after that one, oldest first. A `movement` is `entered` or `left` |
 | Buyer | `DELETE /inbox?through=NUMBER` | Clears that entry and the earlier ones |
 | Buyer | `PUT`, `DELETE /marks/:listing_id` | Sets their `mark` on a home to `watched` or `dismissed`, or removes it |
-| Buyer | `GET /marks` | Their marks by listing id, or just those of the kind in `?mark=` |
-| Buyer | `GET /alerts?after=NUMBER`, `DELETE /alerts?through=NUMBER` | As for the inbox, but of changes to the homes that they watch |
-| Buyer | `GET /homes/:listing_id/prices?after=NUMBER` | The home's first price and each new one, oldest first, in pages like the inbox's |
+| Buyer | `GET /marks` | Lists their marks by listing id, or just those of the kind in `?mark=` |
+| Buyer | `GET /alerts?after=NUMBER`, `DELETE /alerts?through=NUMBER` | Work as for the inbox, but list changes to the homes that they watch |
+| Buyer | `GET /homes/:listing_id/prices?after=NUMBER` | Lists the home's first price and each new one, oldest first, in pages like the inbox's |
 | Agent | `POST /listings`, `GET /listings` | Adds a listing, or lists their own |
 | Agent | `GET`, `PATCH /listings/:id` | Shows or revises one. Its `status` is `for_sale`, `withdrawn` or `sold` |
-| Agent | `GET /listings/:id/reach?price=` | How many more buyers that price would reach, or `null` if fewer than five are looking |
-| Anyone | `GET /healthz` | Whether the server is up |
+| Agent | `GET /listings/:id/reach?price=` | Says how many more buyers that price would reach, or `null` if fewer than five are looking |
+| Anyone | `GET /healthz` | Says whether the server is up |
 
-A list has up to 100 `items`, or `?limit=`. While it has a `next`, pass that as `?after=` for more. A
-PATCH changes only the fields that it sends. A write that's retried within a day with the same
+A listing is never deleted. Marking it `withdrawn` or `sold` takes it out of everyone's results, and it
+can be put back.
+
+A list has up to 100 `items`, or `?limit=`. While it has a `next`, pass that as `?after=` for more. An
+inbox, alerts and a history say `has_more` instead, and go on from their last item's `number`.
+
+A PATCH changes only the fields that it sends. A write that's retried within a day with the same
 `Idempotency-Key` header is done once, except that asking for a token always makes a new one.
 
 ## Admins
@@ -100,7 +135,7 @@ for a cut. A watched home gives them an alert for each of these changes, whether
 | `back_on_market` | It was sold or withdrawn, and is now for sale |
 
 `old_price` is the last price at which it was for sale before the change. While a home is off the
-market, a mark shows it as it was taken off, and only a buyer who has a mark on it can set one.
+market, a mark shows it as it was last taken off, and only a buyer who has a mark on it can set one.
 
 ## Price history
 
@@ -211,53 +246,45 @@ refuses to commit any of these:
 
 ## What's only tested
 
-- Everything in SQL, including what those proofs assume, and reading and writing JSON. The whole
-  server is compared with a plain model of the spec, and tried with homes on the corners of
-  street-sized areas around the world.
-- That no entry or alert is lost, repeated or out of order through crashes, retries and races,
-  including between two real copies, and that a mark applies to just the changes saved after it.
-- That no route shows a buyer an edit to a home that stays off the market.
-- That a price history has only prices at which the home was for sale, is in order, has no price twice
-  in a row, ends at the price of a home that's for sale, and agrees with entries and alerts, however
-  it's paged. That reading it changes nothing, and shows nothing of another buyer.
-- That marks, alerts, inboxes and price histories don't read through other homes' edits.
-- That a page of results among 300,000 homes is quick, whether its areas are crowded, sparse or empty.
-- That each person reaches only their own data, and that an agent's other replies show nothing of a
+Everything in SQL is only tested, including what the proofs assume, and so is reading and writing JSON.
+The whole server is compared with a plain model of the spec, and tried with homes on the corners of
+street-sized areas around the world. These are tested too, and not proved:
+
+- No entry or alert is lost, repeated or out of order through crashes, retries and races, including
+  between two real copies. A mark applies to just the changes that are saved after it.
+- No route shows a buyer an edit to a home that stays off the market.
+- A price history has only prices at which the home was for sale, is in order, has no price twice in a
+  row, ends at the price of a home that's for sale, and agrees with entries and alerts, however it's
+  paged. Reading it changes nothing, and shows nothing of another buyer.
+- Marks, alerts, inboxes and price histories don't read through other homes' edits.
+- A page of results among 300,000 homes is quick, whether its areas are crowded, sparse or empty.
+- Each person reaches only their own data, and an agent's replies, apart from counts, show nothing of a
   buyer.
-- That an agent's requests make the same trips to the database wherever a budget is in its band, and
-  that with an audience of under five, asking about a cut makes the same trips whatever the budgets.
-- That an admin whose token is replaced is left with no other admin's token.
-- That no route saves anything for a token that has been replaced, even if the request was on its way.
-- That few of one account's waiting writes go ahead of another's. For floods that use every
-  connection, that's tested on one core.
-- That a name or an address that's blank or has a NUL is refused, and any other is kept as it was sent.
-- That an outline with too few corners, or too many, or an edge that's too long, is refused.
+- An agent's requests make the same trips to the database wherever a budget is in its band. With an
+  audience of under five, asking about a cut makes the same trips whatever the budgets are.
+- An admin whose token is replaced is left with no other admin's token.
+- No route saves anything for a token that has been replaced, even if the request was on its way.
+- Few of one account's waiting writes go ahead of another's. For floods that use every connection, that's
+  tested on one core.
+- A name or an address that's blank, too long or has a NUL is refused, and any other is kept as it was sent.
+- An outline with too few corners, or too many, or an edge that's too long, is refused.
+
+To check all of this, run `stet prove --thorough` and `stet test --thorough --scripts`. The scripts need
+Python 3, psql, openssl and curl.
 
 ## Size
 
-Measured by hand on four cores, with 200,000 searches and 300,000 listings: a change that about 150
-searches cover takes 7 ms, and one that enters 100,000 buyers' results takes 2 s. Changes to listings,
-searches and marks take turns, so that made about 120 a second, and more copies don't raise it. The
-server peaked at 180 MB. Adding the database's checks to that many rows took 4 s, once, at startup.
+On four cores, with 200,000 searches and 300,000 listings, most requests take a few milliseconds, and the
+server needs about 180 MB. Keep Postgres's statistics fresh after a bulk load.
 
-Asking about a cut takes 5 ms where 150 searches cover the home. Where a million do, it takes 1 s to
-find that five are looking, and up to 6 s in all.
-
-Alerting 100,000 watchers adds about 2 s to a change. For a buyer with 100,000 marks, a page of them
-takes 3 to 20 ms, and a page of results that has to pass them all takes 0.3 s.
-
-A page of marks, alerts, entries or prices takes about 2 ms among 3 million changes, even if a few other
-homes have nearly all of them. A history has to pass its own home's edits that add no item, apart from
-drafts, so for a home with a million of those it takes up to 1.7 s.
-
-A change that enters a million buyers' results takes 21 s, and other changes wait for it. A request has
-30 s, so a home that many more than that want can't be listed or marked sold. If their areas all have
-200 corners, 800,000 buyers are already too many.
-
-Among 300,000 listings, a page of results takes 2 ms in a crowded city, and about 20 ms for 50 searches
-of areas with few homes or none. One that has to pass most of the listings takes 0.1 to 0.2 s, as when
-nothing in a city is within budget. That's 0.5 s for 50 searches if one elsewhere has a higher budget.
-Keep Postgres's statistics fresh after a bulk load.
+- **Writes take turns.** The service saves about 120 changes to listings, searches and marks a second,
+  and more copies don't raise that.
+- **A change takes longer the more buyers it tells,** and other writes wait for it. It takes about 2 s
+  for each 100,000 buyers or watchers. A request has 30 s, so a home that well over a million buyers want
+  can't be listed or marked sold. If their areas all have 200 corners, 800,000 are already too many.
+- **Some reads are slow.** A page of results that has to pass most of the listings takes up to 0.5 s, as
+  when nothing in a city is within budget. A history takes up to 2 s if its own home has a million edits,
+  and asking about a cut takes up to 6 s where a million searches cover the home.
 
 ## Known limits
 
